@@ -1,0 +1,42 @@
+// The square grid that a mosaic lies on. Columns count from the left, and rows from the top.
+
+// How many tiles run along each edge. It's even, so that a sheet can be cut in half.
+pub type Side = Int where it == 4 or it == 6
+
+pub data Cell { column: Int, row: Int }
+
+pub fn Cell.is_on(self, side: Side) -> Bool { 0 <= @column < side and 0 <= @row < side }
+
+// Every cell of a sheet, in reading order.
+pub fn all_cells(side: Side) -> List<Cell> {
+  claim result.size == side * side
+  claim every i, cell in result { cell == Cell { column: i % side, row: i / side } }
+
+  List.filled_by(side * side, i => Cell { column: i % side, row: i / side })
+}
+
+pub table Facing | across: Int | along: Int | degrees: Int {
+  up             | 0           | -1         | 0
+  right          | 1           | 0          | 90
+  down           | 0           | 1          | 180
+  left           | -1          | 0          | 270
+}
+
+pub table Facing.clockwise(self) -> Facing {
+  :up    => :right
+  :right => :down
+  :down  => :left
+  :left  => :up
+}
+
+pub fn Facing.opposite(self) -> Facing { @clockwise().clockwise() }
+
+// Where something lies, and which way it points.
+pub data Spot { cell: Cell, facing: Facing }
+
+// A rectangle of cells. It includes `left` and `top`, and stops short of `right` and `bottom`.
+pub data Area { left: Int, top: Int, right: Int, bottom: Int }
+
+pub fn Area.has(self, cell: Cell) -> Bool {
+  @left <= cell.column < @right and @top <= cell.row < @bottom
+}

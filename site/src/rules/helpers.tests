@@ -1,0 +1,6 @@
+import ./grid { Cell, Facing, Spot }
+
+// A cell by the name that the page gives it, such as "B3".
+pub fn cell(name: Str) -> Cell { Cell { column: Int(name[0] - 'A'), row: Int(name[1] - '1') } }
+
+pub fn spot(name: Str, facing: Facing) -> Spot { Spot { cell: cell(name), facing } }
