@@ -1,7 +1,4 @@
-import ./helpers { piece }
-
-const mirror = Move.flip(:whole, :left_right)
-const turn = Move.turn(:whole, :clockwise)
+import ./helpers { mirror, piece, turn }
 
 fn try_moves(moves: [Move]) -> Puzzle? {
   design = try Design.of([piece(:fish, "A2", :right), piece(:bird, "B4", :up)], 4)

@@ -1,0 +1,67 @@
+// What the player is told about their answer, which is the list of pieces that they marked.
+import ./design { Symmetry, symmetry_between }
+import ./grid { Cell, Facing }
+import ./pieces { Piece, carry_all, look_alike }
+import ./puzzle { Puzzle, Slip, slips_leading_to }
+
+pub type Verdict =
+  | solved
+  | slipped(List<Slip>)   // Any one of these slips gives the whole answer.
+  | reoriented(Symmetry)  // None does, but the answer is the solution, flipped or turned.
+  | unexplained
+
+pub fn Verdict.slips(self) -> List<Slip> {
+  if self is :slipped(slips) { slips } else { [] }
+}
+
+pub fn judge(puzzle: Puzzle, answer: [Piece]) -> Verdict {
+  claim (result == :solved) == look_alike(puzzle.solution, answer)
+
+  // A slip is named when, and only when, making it reproduces the whole answer.
+  claim every slip: Slip {
+    result.slips().has(slip)
+      == (0 <= slip.at < puzzle.moves.size and look_alike(imagined(puzzle, slip), answer))
+  }
+
+  // Nobody is told that they slipped when some mark of theirs says otherwise.
+  claim every slip in result.slips() {
+    every mark in answer { imagined(puzzle, slip).has(mark) }
+  }
+
+  if look_alike(puzzle.solution, answer) { return :solved }
+  slips = slips_leading_to(puzzle.design, puzzle.moves, answer)
+  if not slips.is_empty() { return :slipped(slips) }
+  symmetry = symmetry_between(puzzle.solution, answer, puzzle.design.side) else return :unexplained
+  :reoriented(symmetry)
+}
+
+spec fn imagined(puzzle: Puzzle, slip: Slip) -> [Piece] {
+  require 0 <= slip.at < puzzle.moves.size
+
+  carry_all(puzzle.design.pieces, slip.applied_to(puzzle.moves), puzzle.design.side)
+}
+
+// How the answer did on one piece of the solution.
+pub type Finding =
+  | right
+  | wrong_way(marked: Facing)
+  | wrong_cell(marked: List<Cell>)  // Either of two stray twins could have been meant for it.
+
+pub fn finding_for(piece: Piece, solution: [Piece], answer: [Piece]) -> Finding {
+  claim (result == :right) == answer.has(piece)
+
+  if answer.has(piece) { return :right }
+  if answer.first_where(mark => is_on_its_cell(mark, piece)) is some(mark) {
+    return :wrong_way(mark.spot.facing)
+  }
+
+  strays = answer.filter(mark => {
+    mark.kind == piece.kind and not solution.any(other => is_on_its_cell(mark, other))
+  })
+
+  :wrong_cell(strays.map(mark => mark.spot.cell))
+}
+
+fn is_on_its_cell(mark: Piece, piece: Piece) -> Bool {
+  mark.kind == piece.kind and mark.spot.cell == piece.spot.cell
+}
