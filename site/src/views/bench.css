@@ -1,0 +1,32 @@
+.bench {
+  display: grid;
+  justify-items: center;
+  align-content: center;
+  padding: 3rem 1rem 2.25rem;
+  overflow: hidden;
+  border-radius: 1.25rem;
+  color: #f3ead7;
+  background: radial-gradient(circle at 50% 45%, #34535a, #1b2e34 85%);
+}
+
+.board {
+  position: relative;
+  width: min(84%, max(19rem, 100dvh - 17rem));
+  aspect-ratio: 1;
+  background: #12222699;
+  box-shadow: 0 0 0 5px #12222699;
+  border-radius: 2px;
+  user-select: none;
+}
+
+.ruler {
+  position: absolute;
+  display: grid;
+  place-items: center;
+  font-size: 0.85rem;
+  font-weight: 600;
+  color: #b5c9c8;
+}
+
+.along-top { inset: auto 0 calc(100% + 0.45rem); grid-auto-flow: column; grid-auto-columns: 1fr }
+.down-side { inset: 0 calc(100% + 0.8rem) 0 auto; grid-auto-rows: 1fr }
