@@ -1,5 +1,5 @@
-import ./game
 import ./views/bench { Bench }
+import ./views/desk { Desk }
 import ./views/gallery { Gallery }
 
 view Page() {
@@ -10,10 +10,7 @@ view Page() {
     </header>
     <main class="studio">
       <Bench/>
-      <section class="desk">
-        <h2>{game.level.title}</h2>
-        <p>{game.level.lesson}</p>
-      </section>
+      <Desk/>
     </main>
   </div>
 }

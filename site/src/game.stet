@@ -1,12 +1,64 @@
-// The round that's being played.
+// The round that's being played, and the stages that it goes through.
+import ./playback
 import ./rules/levels { Level }
+
+pub type Stage = studying | gluing | watching | marking
 
 pub var level = Level.sailboat
 pub var puzzle = Level.sailboat.deal(new_seed())
+pub var stage = Stage.studying
+
+// How much of the mosaic the paper covers, from 0 to 1.
+pub var cover = 0.0
+
+pub live move_count = @puzzle.moves.size
+pub live moves_made = @puzzle.moves[..min(playback.moves_made, @move_count)]
+
+pub live move_under_way = if playback.is_mid_move {
+  @puzzle.moves.get(playback.moves_made)
+} else {
+  none
+}
 
 fn new_seed() -> Int { Random.below(1_000_000_000) }
 
 pub fn deal(chosen: Level) {
+  study()
   @level = chosen
   @puzzle = chosen.deal(new_seed())
+}
+
+fn study() {
+  playback.jump_to(0.0)
+  @cover = 0.0
+  @stage = :studying
+}
+
+pub fn glue_paper() {
+  if @stage == :studying { @stage = :gluing }
+}
+
+task lay_paper {
+  run while @stage == :gluing
+
+  await roll_paper_to(1.0, 1.0)
+  playback.play_to(@move_count)
+  @stage = :watching
+}
+
+task finish_watching {
+  run while @stage == :watching and playback.moves_made == @move_count
+
+  @stage = :marking
+}
+
+fn roll_paper_to(goal: F64, seconds: F64) {
+  if playback.prefers_calm() { @cover = goal }
+  var last_frame = await Window.next_frame()
+  while @cover != goal {
+    now = await Window.next_frame()
+    step = playback.seconds_between(last_frame, now) / seconds
+    @cover = goal.clamp(@cover - step, @cover + step)
+    last_frame = now
+  }
 }

@@ -62,7 +62,7 @@ pub fn Part.pose(self, move: Move?, travel: F64, side: Side) -> Pose {
   pose = Pose {
     pivot_x: F64(area.left + area.right) * 50.0 / F64(side),
     pivot_y: F64(area.top + area.bottom) * 50.0 / F64(side),
-    scale: 1.0 + @growth(made) * height,
+    scale: 1.0 + growth(made) * height,
     height,
   }
 
@@ -79,12 +79,11 @@ pub fn Part.pose(self, move: Move?, travel: F64, side: Side) -> Pose {
   }
 }
 
-// A small panel rises toward the eye, but a large one shrinks, so that it stays on the bench.
-table Part.growth(self, move: Move) -> F64 {
-  _ | :turn(:whole, _)             => -0.24
-  _ | :flip(:whole, _) or :swap(_) => -0.12
-  _ | :turn(_, _)                  => 0.06
-  _ | _                            => -0.04
+// A panel shrinks as it travels, by enough to keep its corners on the bench.
+table growth(move: Move) -> F64 {
+  :turn(:whole, _)             => -0.24
+  :flip(:whole, _) or :swap(_) => -0.12
+  _                            => -0.06
 }
 
 // A move is announced before anything stirs, and is followed by a moment's rest.

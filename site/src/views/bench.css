@@ -2,7 +2,8 @@
   display: grid;
   justify-items: center;
   align-content: center;
-  padding: 3rem 1rem 2.25rem;
+  gap: 1.6rem;
+  padding: 3.25rem 0.75rem 1.1rem;
   overflow: hidden;
   border-radius: 1.25rem;
   color: #f3ead7;
@@ -11,8 +12,9 @@
 
 .board {
   position: relative;
-  width: min(84%, max(19rem, 100dvh - 17rem));
+  width: min(84%, max(19rem, 100dvh - 15.5rem));
   aspect-ratio: 1;
+  container-type: inline-size;
   background: #12222699;
   box-shadow: 0 0 0 5px #12222699;
   border-radius: 2px;
@@ -30,3 +32,5 @@
 
 .along-top { inset: auto 0 calc(100% + 0.45rem); grid-auto-flow: column; grid-auto-columns: 1fr }
 .down-side { inset: 0 calc(100% + 0.8rem) 0 auto; grid-auto-rows: 1fr }
+
+.caption { position: relative; margin: 0; min-height: 1.6em; text-align: center; font: 1.25rem/1.3 var(--font-heading) }

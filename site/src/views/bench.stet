@@ -1,26 +1,75 @@
 // The workbench, where the sheet lies.
-import ../art/layout { board_size }
+import ../art/motion { Part }
 import ../game
-import ../rules/grid { Side }
+import ../playback
+import ../rules/grid { Cell, Side }
+import ../rules/pieces { carry_all }
 import ../rules/sheet { Sheet }
-import ../wording { column_name }
+import ../wording { column_name, move_name }
 import ./glass { PieceOnBoard }
+import ./guides { Guide }
+import ./panels { Panels }
+import ./paper { Fold, Grain, Paper }
 import ./tiles { Tiles }
 
-pub view Bench() {
-  live side = game.level.side
+live side = game.level.side
+live sheet = Sheet(@side).after_all(game.moves_made)
+live pieces = carry_all(game.puzzle.design.pieces, game.moves_made, @side)
 
+fn lies_on(part: Part, cell: Cell) -> Bool { part.has(cell, game.move_under_way, @side) }
+
+pub view Bench() {
   <section class="bench" aria-label="Workbench">
-    <div class="board" style.--side={@side}>
+    <div class="board" id="board">
       <Rulers side={@side}/>
-      <svg class="layer" viewBox="0 0 {board_size} {board_size}">
-        <Tiles level={game.level} tiles={Sheet(@side).tiles}/>
-        for i, piece in game.puzzle.design.pieces key i {
-          <PieceOnBoard piece={piece} side={@side}/>
+      <Grain/>
+      match game.stage {
+        :studying => <Mosaic/>
+        :gluing => {
+          <Mosaic/>
+          <Fold cover={game.cover}><Backing/></Fold>
         }
-      </svg>
+        :watching | :marking => <Backing/>
+      }
+      if game.move_under_way is some(move) {
+        <Guide move={move} progress={playback.progress} travel={playback.travel} side={@side}/>
+      }
     </div>
+    <p class="caption" role="status">{caption()}</p>
   </section>
+}
+
+fn caption() -> Text {
+  match game.stage {
+    :studying | :gluing => "Remember each piece’s cell, and the way its tip points."
+    :watching => latest_move() else "Here come the moves."
+    :marking => "Which way up now?"
+  }
+}
+
+fn latest_move() -> Text? {
+  move = try game.puzzle.moves.get(playback.moves_begun - 1)
+  "Move {playback.moves_begun} of {game.move_count}: {move_name(move)}"
+}
+
+view Mosaic() {
+  <Panels move={game.move_under_way} travel={playback.travel} side={@side}>
+    view contents(part) {
+      <Tiles level={game.level} tiles={@sheet.tiles.filter(it => lies_on(part, it.spot.cell))}/>
+      for i, piece in @pieces key i {
+        if lies_on(part, piece.spot.cell) { <PieceOnBoard piece={piece} side={@side}/> }
+      }
+    }
+  </Panels>
+}
+
+// While the paper is on, nothing of the mosaic is in the page.
+view Backing() {
+  <Panels move={game.move_under_way} travel={playback.travel} side={@side}>
+    view contents(part) {
+      <Paper tiles={@sheet.tiles.filter(it => lies_on(part, it.spot.cell))} side={@side}/>
+    }
+  </Panels>
 }
 
 // The letters and numbers are on the bench, so they stay put while the sheet moves.

@@ -39,7 +39,7 @@ pub view PieceOnBoard(piece: Piece, side: Side) {
     aria-label={piece_name(piece)}
     transform={placement(piece.spot, side)}
   >
-    <g transform="scale({F64(cell_size(side)) / 100.0})"><Glass kind={piece.kind}/></g>
+    <g transform="scale({F64(cell_size(side)) / 108.0})"><Glass kind={piece.kind}/></g>
   </g>
 }
 

@@ -1,0 +1,82 @@
+// The words and controls beside the bench, which change with the stage of the round.
+import icons { Icon }
+import ../game
+import ../playback { Pace }
+import ../wording { move_name, spot_name }
+import ./glass { PieceIcon }
+import ./guides { MoveIcon }
+
+pub view Desk() {
+  <section class="desk">
+    <hgroup>
+      <h2>{game.level.title}</h2>
+      <p>{game.level.lesson}</p>
+    </hgroup>
+    match game.stage {
+      :studying => <Study/>
+      :gluing | :watching | :marking => <Watch/>
+    }
+  </section>
+}
+
+view Study() {
+  <p>
+    "Paper will hide this mosaic while it makes {game.move_count.with_noun("move", "moves")}. "
+    "Follow the colored glass in your head, and then mark where it landed."
+  </p>
+  <ul class="rows starts">
+    for i, piece in game.puzzle.design.pieces key i {
+      <li>
+        <PieceIcon kind={piece.kind} facing={piece.spot.facing}/>
+        <span>"The " <b>{piece.kind.name}</b> " starts on {spot_name(piece.spot)}."</span>
+      </li>
+    }
+  </ul>
+  <PaceChoice/>
+  <button class="primary big" on.click={game.glue_paper()}>"Glue on the paper"</button>
+}
+
+view Watch() {
+  <button
+    class="primary big"
+    autofocus={game.stage == :watching}
+    disabled={game.stage != :watching}
+    on.click={playback.play_or_pause(game.move_count)}
+  >
+    if playback.is_playing or game.stage == :gluing {
+      <Icon name={icons.pause}/>
+      "Pause"
+    } else {
+      <Icon name={icons.play}/>
+      if playback.is_mid_move { "Go on" } else { "Next move" }
+    }
+  </button>
+  <PaceChoice/>
+  <MovesSoFar/>
+}
+
+// A move isn't named until it begins.
+view MovesSoFar() {
+  <ol class="rows moves" aria-label="Moves">
+    for i, move in game.puzzle.moves key i {
+      <li class.current={game.stage == :watching and i + 1 == playback.moves_begun}>
+        if i < playback.moves_begun {
+          <MoveIcon move={move}/>
+          {move_name(move)}
+        } else {
+          <span class="muted">"Still to come"</span>
+        }
+      </li>
+    }
+  </ol>
+}
+
+view PaceChoice() {
+  <div class="segmented pace" role="group" aria-label="Pace">
+    for pace in Pace.all {
+      <button aria-pressed={pace == playback.pace} on.click={playback.set_pace(pace)}>
+        {pace.label}
+      </button>
+    }
+  </div>
+}
