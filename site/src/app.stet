@@ -1,3 +1,4 @@
+import widgets/toasts
 import ./views/bench { Bench }
 import ./views/desk { Desk }
 import ./views/gallery { Gallery }
@@ -12,5 +13,6 @@ view Page() {
       <Bench/>
       <Desk/>
     </main>
+    <toasts.ToastList/>
   </div>
 }

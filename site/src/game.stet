@@ -1,6 +1,10 @@
 // The round that's being played, and the stages that it goes through.
+import router
+import widgets/toasts
+import ./link
 import ./playback
 import ./rules/levels { Level }
+import ./rules/puzzle { Puzzle }
 
 pub type Stage = studying | gluing | watching | marking
 
@@ -23,9 +27,23 @@ pub live move_under_way = if playback.is_mid_move {
 fn new_seed() -> Int { Random.below(1_000_000_000) }
 
 pub fn deal(chosen: Level) {
+  if link.is_in_address() { router.replace("/") }
+  begin(chosen, chosen.deal(new_seed()))
+}
+
+task open_link {
+  if not link.is_in_address() { return }
+  if link.from_address() is some((linked_level, linked_puzzle)) {
+    begin(linked_level, linked_puzzle)
+  } else {
+    toasts.show("That link isn’t a fair puzzle, so here’s a fresh one.", kind: :warning)
+  }
+}
+
+fn begin(chosen: Level, dealt: Puzzle) {
   study()
   @level = chosen
-  @puzzle = chosen.deal(new_seed())
+  @puzzle = dealt
 }
 
 fn study() {

@@ -7,6 +7,15 @@ pub data Cell { column: Int, row: Int }
 
 pub fn Cell.is_on(self, side: Side) -> Bool { 0 <= @column < side and 0 <= @row < side }
 
+const column_letters = "ABCDEF"
+
+pub fn column_name(column: Int) -> Text { column_letters[column..column + 1] }
+
+// A cell is named by its column and its row, as in "B3".
+pub fn Cell.name(self) -> Text { "{column_name(@column)}{@row + 1}" }
+
+pub fn Cell.from_name(name: Str) -> Cell? { all_cells(6).first_where(cell => cell.name() == name) }
+
 // Every cell of a sheet, in reading order.
 pub fn all_cells(side: Side) -> List<Cell> {
   claim result.size == side * side

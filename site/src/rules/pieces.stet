@@ -2,12 +2,7 @@
 import ./grid { Side, Spot }
 import ./moves { Move }
 
-pub table Kind | letter: Str {
-  fish         | "f"
-  bird         | "b"
-  leaf         | "l"
-  bee          | "e"
-}
+pub type Kind = fish | bird | leaf | bee
 
 // Two pieces of one kind look alike, so nothing tells them apart but their spots.
 pub data Piece { kind: Kind, spot: Spot }

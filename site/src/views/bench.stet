@@ -2,10 +2,10 @@
 import ../art/motion { Part }
 import ../game
 import ../playback
-import ../rules/grid { Cell, Side }
+import ../rules/grid { Cell, Side, column_name }
 import ../rules/pieces { carry_all }
 import ../rules/sheet { Sheet }
-import ../wording { column_name, move_name }
+import ../wording { move_name }
 import ./glass { PieceOnBoard }
 import ./guides { Guide }
 import ./panels { Panels }

@@ -1,6 +1,7 @@
 // The words and controls beside the bench, which change with the stage of the round.
 import icons { Icon }
 import ../game
+import ../link
 import ../playback { Pace }
 import ../wording { move_name, spot_name }
 import ./glass { PieceIcon }
@@ -34,6 +35,7 @@ view Study() {
   </ul>
   <PaceChoice/>
   <button class="primary big" on.click={game.glue_paper()}>"Glue on the paper"</button>
+  <div class="row extras"><ShareButton/></div>
 }
 
 view Watch() {
@@ -79,4 +81,11 @@ view PaceChoice() {
       </button>
     }
   </div>
+}
+
+view ShareButton() {
+  <button class="ghost small" on.click={link.share(game.level, game.puzzle)}>
+    <Icon name={icons.link}/>
+    "Copy a link"
+  </button>
 }

@@ -1,0 +1,26 @@
+// A puzzle in the page's address, for sending to a friend.
+import browser
+import router
+import widgets/toasts
+import ./rules/levels { Level }
+import ./rules/puzzle { Puzzle }
+import ./rules/spelling { read_puzzle, spell }
+
+pub fn is_in_address() -> Bool { router.query("sheet") is not none }
+
+pub fn from_address() -> (Level, Puzzle)? { read_puzzle(try router.query("sheet")) }
+
+pub action share(level: Level, puzzle: Puzzle) {
+  skip if running
+
+  address = "{window.location.origin}{window.location.pathname}?sheet={spell(level, puzzle)}"
+  if await Clipboard.write(address) {
+    toasts.show("Copied. Whoever opens it gets this very puzzle.", kind: :success)
+  } else {
+    toasts.show(
+      "This browser wouldn’t copy it. Here’s the link: {address}",
+      kind: :warning,
+      duration: 0s,
+    )
+  }
+}

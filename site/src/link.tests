@@ -1,0 +1,35 @@
+import test_tabs { css, open_tab }
+import ./playing { open_puzzle, teapot }
+
+with test_tabs
+
+test "a link opens its puzzle, and the board agrees with the words beside it" {
+  tab = open_puzzle(teapot)
+  expect tab.texts(css(".desk h2")) == ["The Teapot"]
+  expect tab.texts(css(".starts li"))
+    == ["The fish starts on A2, pointing right.", "The bird starts on B4, pointing up."]
+  expect tab.attribute(css(".piece:has(.glass-fish)"), "transform") == "translate(30 90) rotate(90)"
+  expect tab.attribute(css(".piece:has(.glass-bird)"), "transform") == "translate(90 210) rotate(0)"
+}
+
+test "a copied link gives a friend the same puzzle" {
+  tab = open_tab("/")
+  tab.click("8. The Rooster")
+  tab.click("Copy a link")
+  (_, query) = (tab.copied() else "").cut('?')
+  friend = open_tab("/?{query else ""}", browser: "friend")
+  expect friend.count(css(".starts li")) == 4
+  expect friend.texts(css(".starts li")) == tab.texts(css(".starts li"))
+}
+
+test "a link to a symmetric design is refused, and the page still plays" {
+  tab = open_puzzle("teapot.fish-A2-up~fish-D2-up.turn-whole-clockwise")
+  expect tab.is_visible("That link isn’t a fair puzzle, so here’s a fresh one.")
+  expect tab.texts(css(".desk h2")) == ["The Sailboat"]
+}
+
+test "choosing another mosaic leaves the link behind" {
+  tab = open_puzzle(teapot)
+  tab.click("5. The Cat")
+  expect tab.address() == "/"
+}
