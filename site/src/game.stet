@@ -2,6 +2,7 @@
 import router
 import widgets/toasts
 import ./link
+import ./marking
 import ./playback
 import ./rules/levels { Level }
 import ./rules/puzzle { Puzzle }
@@ -11,6 +12,7 @@ pub type Stage = studying | gluing | watching | marking
 pub var level = Level.sailboat
 pub var puzzle = Level.sailboat.deal(new_seed())
 pub var stage = Stage.studying
+pub var has_looked_again = false
 
 // How much of the mosaic the paper covers, from 0 to 1.
 pub var cover = 0.0
@@ -44,6 +46,13 @@ fn begin(chosen: Level, dealt: Puzzle) {
   study()
   @level = chosen
   @puzzle = dealt
+  @has_looked_again = false
+}
+
+// The player's marks are kept while they take another look.
+pub fn look_again() {
+  @has_looked_again = true
+  study()
 }
 
 fn study() {
@@ -67,7 +76,12 @@ task lay_paper {
 task finish_watching {
   run while @stage == :watching and playback.moves_made == @move_count
 
+  if not @has_looked_again {
+    marking.start(@puzzle.design.pieces.map(it => it.kind), @level.side)
+  }
+
   @stage = :marking
+  Window.focus("cell-A1")
 }
 
 fn roll_paper_to(goal: F64, seconds: F64) {

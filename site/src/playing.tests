@@ -1,5 +1,5 @@
 // What the page tests share.
-import test_tabs { BrowserTab, css, open_tab }
+import test_tabs { BrowserTab, becomes_true, css, open_tab }
 
 // The fish goes from A2 by D2 to C4, where it points up. The bird goes from B4 by C4 to A3, where
 // it points right.
@@ -9,4 +9,23 @@ pub fn open_puzzle(spelling: Str) -> BrowserTab {
   tab = open_tab("/?sheet={spelling}")
   tab.set_frame_rate(10)
   tab
+}
+
+// Sits through the moves, until it's time to mark.
+pub fn watch_moves(tab: BrowserTab) {
+  tab.click("Glue on the paper")
+  expect becomes_true(1m, () => tab.is_visible("Which way up now?"))
+}
+
+pub fn tap(tab: BrowserTab, cell: Str) { tab.click(css("#cell-{cell}")) }
+
+// What's drawn in one of the board's layers, as in "fish on A2, pointing up".
+pub fn pieces_in(tab: BrowserTab, layer: Str) -> List<Text> {
+  var found = List<Text>()
+  for kind in ["fish", "bird", "leaf", "bee"] {
+    target = css("{layer} .piece:has(.glass-{kind})")
+    if tab.count(target) > 0 { found.push(tab.attribute(target, "aria-label") else "") }
+  }
+
+  found
 }

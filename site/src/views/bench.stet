@@ -8,6 +8,7 @@ import ../rules/sheet { Sheet }
 import ../wording { move_name }
 import ./glass { PieceOnBoard }
 import ./guides { Guide }
+import ./markers { Cells }
 import ./panels { Panels }
 import ./paper { Fold, Grain, Paper }
 import ./tiles { Tiles }
@@ -29,7 +30,11 @@ pub view Bench() {
           <Mosaic/>
           <Fold cover={game.cover}><Backing/></Fold>
         }
-        :watching | :marking => <Backing/>
+        :watching => <Backing/>
+        :marking => {
+          <Backing/>
+          <Cells side={@side}/>
+        }
       }
       if game.move_under_way is some(move) {
         <Guide move={move} progress={playback.progress} travel={playback.travel} side={@side}/>

@@ -6,6 +6,7 @@ import ../playback { Pace }
 import ../wording { move_name, spot_name }
 import ./glass { PieceIcon }
 import ./guides { MoveIcon }
+import ./markers { Tray }
 
 pub view Desk() {
   <section class="desk">
@@ -15,7 +16,8 @@ pub view Desk() {
     </hgroup>
     match game.stage {
       :studying => <Study/>
-      :gluing | :watching | :marking => <Watch/>
+      :gluing | :watching => <Watch/>
+      :marking => <Mark/>
     }
   </section>
 }
@@ -55,6 +57,18 @@ view Watch() {
   </button>
   <PaceChoice/>
   <MovesSoFar/>
+}
+
+view Mark() {
+  <p>"Tap the cell where each piece landed. Tap it again to turn it."</p>
+  <Tray/>
+  <MovesSoFar/>
+  <div class="row extras">
+    <button class="ghost small" on.click={game.look_again()}>
+      <Icon name={icons.eye}/>
+      "Look again"
+    </button>
+  </div>
 }
 
 // A move isn't named until it begins.

@@ -1,0 +1,58 @@
+import test_tabs { BrowserTab, css }
+import ./playing { open_puzzle, pieces_in, teapot, watch_moves }
+
+with test_tabs
+
+fn ready_to_mark() -> BrowserTab {
+  tab = open_puzzle(teapot)
+  watch_moves(tab)
+  tab
+}
+
+test "the tray gives nothing away, and the moves stay listed" {
+  tab = ready_to_mark()
+  expect tab.texts(css(".tray small")) == ["not placed", "not placed"]
+  expect tab.attribute("Point the fish up", "aria-pressed") == "true"
+  expect tab.count(css(".piece, .tile")) == 0
+  expect tab.texts(css(".moves li")) == ["Flip the sheet left to right", "Turn the sheet clockwise"]
+}
+
+test "a tap places a marker, another turns it, and the tray aims it" {
+  tab = ready_to_mark()
+  tab.click("C4")
+  tab.click("C4, fish pointing up")
+  tab.click("Point the bird left")
+  tab.click("A3")
+  expect pieces_in(tab, ".marks") == ["fish on C4, pointing right", "bird on A3, pointing left"]
+  expect tab.texts(css(".tray small")) == ["on C4", "on A3"]
+
+  tab.click("Pick up the fish")
+  tab.click("B1")
+  expect tab.texts(css(".tray small")) == ["on B1", "on A3"]
+}
+
+test "the keys alone can place, turn and remove a marker" {
+  tab = ready_to_mark()
+  for key in ["left", "up", "right", "down", "down", "enter", "space"] { tab.press(key) }
+  expect pieces_in(tab, ".marks") == ["fish on B3, pointing right"]
+  tab.press("delete")
+  expect pieces_in(tab, ".marks") == []
+}
+
+test "another look shows the same design, and keeps the marks" {
+  tab = ready_to_mark()
+  tab.click("C4")
+  tab.click("Look again")
+  expect pieces_in(tab, ".board") == ["fish on A2, pointing right", "bird on B4, pointing up"]
+  watch_moves(tab)
+  expect pieces_in(tab, ".marks") == ["fish on C4, pointing up"]
+}
+
+test "marks don't carry over to another mosaic, even after another look" {
+  tab = ready_to_mark()
+  tab.click("C4")
+  tab.click("Look again")
+  tab.click("5. The Cat")
+  watch_moves(tab)
+  expect tab.texts(css(".tray small")) == ["not placed", "not placed", "not placed"]
+}
