@@ -6,8 +6,9 @@ import ./marking
 import ./playback
 import ./rules/levels { Level }
 import ./rules/puzzle { Puzzle }
+import ./rules/review { judge }
 
-pub type Stage = studying | gluing | watching | marking
+pub type Stage = studying | gluing | watching | marking | peeling | reviewing
 
 pub var level = Level.sailboat
 pub var puzzle = Level.sailboat.deal(new_seed())
@@ -25,6 +26,10 @@ pub live move_under_way = if playback.is_mid_move {
 } else {
   none
 }
+
+pub live answer = marking.draft.pieces()
+pub live verdict = judge(@puzzle, @answer)
+pub live can_peel = @stage == :marking and marking.draft.waiting() is none
 
 fn new_seed() -> Int { Random.below(1_000_000_000) }
 
@@ -62,7 +67,8 @@ fn study() {
 }
 
 pub fn glue_paper() {
-  if @stage == :studying { @stage = :gluing }
+  @stage = :gluing
+  Window.scroll_into_view("bench")
 }
 
 task lay_paper {
@@ -82,6 +88,19 @@ task finish_watching {
 
   @stage = :marking
   Window.focus("cell-A1")
+}
+
+pub fn peel() {
+  if not @can_peel { return }
+  @stage = :peeling
+  Window.scroll_into_view("bench")
+}
+
+task lift_paper {
+  run while @stage == :peeling
+
+  await roll_paper_to(0.0, 1.8)
+  @stage = :reviewing
 }
 
 fn roll_paper_to(goal: F64, seconds: F64) {

@@ -17,8 +17,6 @@ pub fn watch_moves(tab: BrowserTab) {
   expect becomes_true(1m, () => tab.is_visible("Which way up now?"))
 }
 
-pub fn tap(tab: BrowserTab, cell: Str) { tab.click(css("#cell-{cell}")) }
-
 // What's drawn in one of the board's layers, as in "fish on A2, pointing up".
 pub fn pieces_in(tab: BrowserTab, layer: Str) -> List<Text> {
   var found = List<Text>()
@@ -28,4 +26,20 @@ pub fn pieces_in(tab: BrowserTab, layer: Str) -> List<Text> {
   }
 
   found
+}
+
+// Watches the teapot's moves, marks its fish and its bird, and peels off the paper.
+pub fn answer_teapot(tab: BrowserTab, fish: (Str, Str), bird: (Str, Str)) {
+  watch_moves(tab)
+  for (name, (cell, facing)) in [("fish", fish), ("bird", bird)] {
+    tab.click("Point the {name} {facing}")
+    tab.click(cell)
+  }
+
+  peel(tab)
+}
+
+pub fn peel(tab: BrowserTab) {
+  tab.click("Peel off the paper")
+  expect becomes_true(5s, () => tab.is_visible(css(".verdict")))
 }

@@ -2,6 +2,8 @@
 import ./rules/grid { Spot }
 import ./rules/moves { Move }
 import ./rules/pieces { Piece }
+import ./rules/puzzle { Mistake, Slip }
+import ./rules/review { Finding, Verdict }
 
 pub fn spot_name(spot: Spot) -> Text { "{spot.cell.name()}, pointing {spot.facing.name}" }
 
@@ -14,5 +16,40 @@ pub fn move_name(move: Move) -> Text {
     :turn(panel, spin) => "Turn the {panel.label} {spin.name}"
     :swap(:left_right) => "Swap the left and right halves"
     :swap(:top_bottom) => "Swap the top and bottom halves"
+  }
+}
+
+pub table headline(verdict: Verdict) -> Str {
+  :solved        => "Every piece in its place"
+  :slipped(_)    => "One slip would explain it"
+  :reoriented(_) => "Right pattern, wrong way up"
+  :unexplained   => "Not quite"
+}
+
+const no_single_slip = "No single skipped or reversed move gives your whole answer."
+
+pub fn explanation(verdict: Verdict) -> Text {
+  match verdict {
+    :solved => "You followed the sheet through every move."
+    :slipped(slips) => Mistake.all.filter_map(mistake => blame(mistake, slips)).join(" ")
+    :reoriented(symmetry) => "You marked the real pattern, {symmetry.label}. {no_single_slip}"
+    :unexplained => no_single_slip
+  }
+}
+
+fn blame(mistake: Mistake, slips: [Slip]) -> Text? {
+  numbers = slips.filter(slip => slip.mistake == mistake).map(slip => "{slip.at + 1}").join(" or ")
+  if numbers.is_empty() { return none }
+  match mistake {
+    :skipped => "Leaving out move {numbers} gives exactly your answer."
+    :other_way => "Making move {numbers} the other way gives exactly your answer."
+  }
+}
+
+pub fn remark(finding: Finding) -> Text {
+  match finding {
+    :right => "Just as you marked it."
+    :wrong_way(facing) => "Right cell, but you pointed it {facing.name}."
+    :wrong_cell(cells) => "You marked {cells.map(cell => cell.name()).join(" and ")}."
   }
 }

@@ -5,10 +5,10 @@ import ../playback
 import ../rules/grid { Cell, Side, column_name }
 import ../rules/pieces { carry_all }
 import ../rules/sheet { Sheet }
-import ../wording { move_name }
+import ../wording { headline, move_name }
 import ./glass { PieceOnBoard }
 import ./guides { Guide }
-import ./markers { Cells }
+import ./markers { Cells, Marks }
 import ./panels { Panels }
 import ./paper { Fold, Grain, Paper }
 import ./tiles { Tiles }
@@ -20,7 +20,7 @@ live pieces = carry_all(game.puzzle.design.pieces, game.moves_made, @side)
 fn lies_on(part: Part, cell: Cell) -> Bool { part.has(cell, game.move_under_way, @side) }
 
 pub view Bench() {
-  <section class="bench" aria-label="Workbench">
+  <section class="bench" id="bench" aria-label="Workbench">
     <div class="board" id="board">
       <Rulers side={@side}/>
       <Grain/>
@@ -33,8 +33,17 @@ pub view Bench() {
         :watching => <Backing/>
         :marking => {
           <Backing/>
+          <Marks side={@side}/>
           <Cells side={@side}/>
         }
+        :peeling => {
+          <Mosaic/>
+          <Fold cover={game.cover}>
+            <Backing/>
+            <Marks side={@side}/>
+          </Fold>
+        }
+        :reviewing => <Mosaic/>
       }
       if game.move_under_way is some(move) {
         <Guide move={move} progress={playback.progress} travel={playback.travel} side={@side}/>
@@ -48,7 +57,8 @@ fn caption() -> Text {
   match game.stage {
     :studying | :gluing => "Remember each piece’s cell, and the way its tip points."
     :watching => latest_move() else "Here come the moves."
-    :marking => "Which way up now?"
+    :marking | :peeling => "Which way up now?"
+    :reviewing => headline(game.verdict)
   }
 }
 
@@ -60,10 +70,12 @@ fn latest_move() -> Text? {
 view Mosaic() {
   <Panels move={game.move_under_way} travel={playback.travel} side={@side}>
     view contents(part) {
-      <Tiles level={game.level} tiles={@sheet.tiles.filter(it => lies_on(part, it.spot.cell))}/>
-      for i, piece in @pieces key i {
-        if lies_on(part, piece.spot.cell) { <PieceOnBoard piece={piece} side={@side}/> }
-      }
+      <g class="mosaic">
+        <Tiles level={game.level} tiles={@sheet.tiles.filter(it => lies_on(part, it.spot.cell))}/>
+        for i, piece in @pieces key i {
+          if lies_on(part, piece.spot.cell) { <PieceOnBoard piece={piece} side={@side}/> }
+        }
+      </g>
     }
   </Panels>
 }

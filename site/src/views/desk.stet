@@ -4,6 +4,7 @@ import ../game
 import ../link
 import ../playback { Pace }
 import ../wording { move_name, spot_name }
+import ./debrief { Debrief }
 import ./glass { PieceIcon }
 import ./guides { MoveIcon }
 import ./markers { Tray }
@@ -18,6 +19,11 @@ pub view Desk() {
       :studying => <Study/>
       :gluing | :watching => <Watch/>
       :marking => <Mark/>
+      :peeling => <p>"Off comes the paper…"</p>
+      :reviewing => {
+        <Debrief/>
+        <div class="row extras"><ShareButton/></div>
+      }
     }
   </section>
 }
@@ -62,6 +68,9 @@ view Watch() {
 view Mark() {
   <p>"Tap the cell where each piece landed. Tap it again to turn it."</p>
   <Tray/>
+  <button class="primary big" disabled={not game.can_peel} on.click={game.peel()}>
+    "Peel off the paper"
+  </button>
   <MovesSoFar/>
   <div class="row extras">
     <button class="ghost small" on.click={game.look_again()}>

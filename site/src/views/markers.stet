@@ -7,13 +7,16 @@ import ../rules/draft { Marker }
 import ../rules/grid { Cell, Facing, Side, all_cells }
 import ./glass { PieceIcon, PieceOnBoard }
 
+pub view Marks(side: Side) {
+  <svg class="layer marks" viewBox="0 0 {board_size} {board_size}" aria-hidden="true">
+    for i, piece in marking.draft.pieces() key i { <PieceOnBoard piece={piece} side={side}/> }
+  </svg>
+}
+
 // Only one cell is a stop for the Tab key, and the arrow keys lead to the others.
 pub view Cells(side: Side) {
   var cursor = Cell { column: 0, row: 0 }
 
-  <svg class="layer marks" viewBox="0 0 {board_size} {board_size}" aria-hidden="true">
-    for i, piece in marking.draft.pieces() key i { <PieceOnBoard piece={piece} side={side}/> }
-  </svg>
   <div class="layer cells" role="group" aria-label="Cells" style.--side={side}>
     for cell in all_cells(side) key cell {
       <button

@@ -1,0 +1,42 @@
+// What the desk shows once the paper is off.
+import icons { Icon }
+import ../game
+import ../rules/pieces { Piece }
+import ../rules/review { finding_for }
+import ../wording { explanation, headline, piece_name, remark }
+import ./glass { PieceIcon }
+
+pub view Debrief() {
+  <div class="verdict" class.solved={game.verdict == :solved} tabindex="-1" autofocus>
+    <h3>{headline(game.verdict)}</h3>
+    <p>{explanation(game.verdict)}</p>
+  </div>
+  <ul class="rows findings">
+    for i, piece in game.puzzle.solution key i { <FindingRow piece={piece}/> }
+  </ul>
+  <Onward/>
+}
+
+view FindingRow(piece: Piece) {
+  live finding = finding_for(piece, game.puzzle.solution, game.answer)
+
+  <li>
+    <PieceIcon kind={piece.kind} facing={piece.spot.facing}/>
+    <div>
+      <span>{piece_name(piece)}</span>
+      <small>{remark(@finding)}</small>
+    </div>
+    <span class={if @finding == :right { "success" } else { "danger" }}>
+      <Icon name={if @finding == :right { icons.check } else { icons.x }}/>
+    </span>
+  </li>
+}
+
+view Onward() {
+  <div class="onward">
+    if game.verdict == :solved and game.level.next() is some(next) {
+      <button class="primary big" on.click={game.deal(next)}>"Next mosaic"</button>
+    }
+    <button class="big" on.click={game.deal(game.level)}>"Try another"</button>
+  </div>
+}

@@ -1,0 +1,76 @@
+import test_tabs { BrowserTab, css }
+import ../playing { answer_teapot, open_puzzle, peel, pieces_in, teapot, watch_moves }
+
+with test_tabs
+
+fn after_answering(fish: (Str, Str), bird: (Str, Str)) -> BrowserTab {
+  tab = open_puzzle(teapot)
+  answer_teapot(tab, fish, bird)
+  tab
+}
+
+fn verdict_on(tab: BrowserTab) -> List<Text> { tab.texts(css(".verdict h3, .verdict p")) }
+
+test "the paper stays on until every piece is marked" {
+  tab = open_puzzle(teapot)
+  watch_moves(tab)
+  tab.click("C4")
+  expect tab.is_disabled("Peel off the paper")
+  tab.click("A3")
+  expect not tab.is_disabled("Peel off the paper")
+}
+
+test "the right answer is praised, shown on the bare mosaic, and leads on" {
+  tab = after_answering(("C4", "up"), ("A3", "right"))
+  expect verdict_on(tab)
+    == ["Every piece in its place", "You followed the sheet through every move."]
+  expect pieces_in(tab, ".mosaic") == ["fish on C4, pointing up", "bird on A3, pointing right"]
+
+  // The tile from the top left corner is now at the bottom right, flipped and turned.
+  expect tab.attribute(css(".tile:first-child"), "transform")
+    == "translate(210 210) rotate(90) scale(-1 1)"
+  tab.click("Next mosaic")
+  expect tab.texts(css(".desk h2")) == ["The Snail"] and tab.is_visible("Glue on the paper")
+}
+
+test "a skipped move is named when leaving it out gives the whole answer" {
+  tab = after_answering(("C1", "down"), ("A2", "right"))
+  expect verdict_on(tab)
+    == ["One slip would explain it", "Leaving out move 1 gives exactly your answer."]
+  expect tab.texts(css(".findings div > *"))
+    == ["fish on C4, pointing up", "You marked C1.", "bird on A3, pointing right", "You marked A2."]
+  expect not tab.is_visible("Next mosaic")
+}
+
+test "no move is named when one direction differs from what skipping it gives" {
+  tab = after_answering(("C1", "down"), ("A2", "left"))
+  expect verdict_on(tab)
+    == ["Not quite", "No single skipped or reversed move gives your whole answer."]
+}
+
+test "two slips that give the same answer are both named" {
+  tab = after_answering(("B1", "down"), ("D2", "left"))
+  expect verdict_on(tab)[1] == "Making move 1 or 2 the other way gives exactly your answer."
+}
+
+test "a mirror image of the solution is called one" {
+  tab = after_answering(("B4", "up"), ("D3", "left"))
+  expect verdict_on(tab)[1].starts_with("You marked the real pattern, flipped left to right.")
+}
+
+test "a piece in the right cell still has to point the right way" {
+  tab = after_answering(("C4", "down"), ("A3", "right"))
+  expect tab.texts(css(".findings small"))
+    == ["Right cell, but you pointed it down.", "Just as you marked it."]
+  expect tab.count(css(".findings li:first-child .danger, .findings li:last-child .success")) == 2
+}
+
+test "twins can be marked in either order" {
+  tab = open_puzzle("whale.fish-A1-up~fish-B1-left.swap-top_bottom")
+  watch_moves(tab)
+  tab.click("Point the fish left")
+  tab.click("B3")
+  tab.click("A3")
+  peel(tab)
+  expect verdict_on(tab)[0] == "Every piece in its place"
+}
