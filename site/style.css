@@ -33,16 +33,9 @@ h1 { font-size: 2rem; margin: 0 }
 .desk h2 { font: 700 1.7rem/1.2 var(--font-heading) }
 
 .big { min-height: 3rem; font-size: 1.05rem }
-.pace { display: flex; width: 100% }
-.pace button { flex: 1 }
 
 .rows { display: grid; gap: 0.35rem; margin: 0; padding: 0; list-style: none }
 .rows > li { display: flex; align-items: center; gap: 0.7rem; margin: 0 }
-
-.moves { counter-reset: move; gap: 0; font-size: 0.9rem }
-.moves > li { min-height: 2.15rem; padding: 0.15rem 0.5rem; border-radius: 0.5rem; line-height: 1.25 }
-.moves > li::before { counter-increment: move; content: counter(move); color: var(--muted-foreground) }
-.moves > .current { background: color-mix(in srgb, var(--paper) 32%, transparent) }
 
 @media (max-width: 54rem) {
   .page { padding: 0.75rem }

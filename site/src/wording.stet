@@ -46,6 +46,14 @@ fn blame(mistake: Mistake, slips: [Slip]) -> Text? {
   }
 }
 
+// What the replay says as the ghosts make their slip.
+pub fn parting(slip: Slip) -> Text {
+  match slip.mistake {
+    :skipped => "Move {slip.at + 1}: the sheet moves, but your picture may have stayed put."
+    :other_way => "Move {slip.at + 1}: your picture may have gone the other way."
+  }
+}
+
 pub fn remark(finding: Finding) -> Text {
   match finding {
     :right => "Just as you marked it."

@@ -1,4 +1,5 @@
 .bench {
+  --board-width: min(84%, max(19rem, 100dvh - 17.5rem));
   display: grid;
   justify-items: center;
   align-content: center;
@@ -12,7 +13,7 @@
 
 .board {
   position: relative;
-  width: min(84%, max(19rem, 100dvh - 15.5rem));
+  width: var(--board-width);
   aspect-ratio: 1;
   container-type: inline-size;
   background: #12222699;

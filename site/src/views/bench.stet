@@ -1,29 +1,23 @@
 // The workbench, where the sheet lies.
-import ../art/motion { Part }
 import ../game
 import ../playback
-import ../rules/grid { Cell, Side, column_name }
-import ../rules/pieces { carry_all }
-import ../rules/sheet { Sheet }
-import ../wording { headline, move_name }
-import ./glass { PieceOnBoard }
+import ../replay
+import ../rules/grid { Side, column_name }
+import ../wording { move_name, parting }
 import ./guides { Guide }
+import ./layers { Backing, Mosaic }
 import ./markers { Cells, Marks }
-import ./panels { Panels }
-import ./paper { Fold, Grain, Paper }
-import ./tiles { Tiles }
+import ./moves { Scrubber }
+import ./paper { Fold, Grain }
 
 live side = game.level.side
-live sheet = Sheet(@side).after_all(game.moves_made)
-live pieces = carry_all(game.puzzle.design.pieces, game.moves_made, @side)
-
-fn lies_on(part: Part, cell: Cell) -> Bool { part.has(cell, game.move_under_way, @side) }
 
 pub view Bench() {
   <section class="bench" id="bench" aria-label="Workbench">
     <div class="board" id="board">
       <Rulers side={@side}/>
       <Grain/>
+      // While the paper is on, nothing of the mosaic is in the page.
       match game.stage {
         :studying => <Mosaic/>
         :gluing => {
@@ -50,6 +44,7 @@ pub view Bench() {
       }
     </div>
     <p class="caption" role="status">{caption()}</p>
+    if game.stage == :reviewing { <Scrubber/> }
   </section>
 }
 
@@ -58,35 +53,31 @@ fn caption() -> Text {
     :studying | :gluing => "Remember each piece’s cell, and the way its tip points."
     :watching => latest_move() else "Here come the moves."
     :marking | :peeling => "Which way up now?"
-    :reviewing => headline(game.verdict)
+    :reviewing => replay_caption()
   }
+}
+
+fn replay_caption() -> Text {
+  if not replay.is_rewound {
+    if replay.has_ghosts {
+      return "The solid pieces are real, and the dashed ones are your marks."
+    }
+
+    return "This is how the mosaic landed."
+  }
+
+  if replay.slip is some(slip) and slip.at + 1 == playback.moves_begun { return parting(slip) }
+  if latest_move() is some(move) { return move }
+  if game.verdict is :reoriented(_) | :unexplained {
+    return "To land on your marks, they’d have had to start on the dashes."
+  }
+
+  "This is how the mosaic began."
 }
 
 fn latest_move() -> Text? {
   move = try game.puzzle.moves.get(playback.moves_begun - 1)
   "Move {playback.moves_begun} of {game.move_count}: {move_name(move)}"
-}
-
-view Mosaic() {
-  <Panels move={game.move_under_way} travel={playback.travel} side={@side}>
-    view contents(part) {
-      <g class="mosaic">
-        <Tiles level={game.level} tiles={@sheet.tiles.filter(it => lies_on(part, it.spot.cell))}/>
-        for i, piece in @pieces key i {
-          if lies_on(part, piece.spot.cell) { <PieceOnBoard piece={piece} side={@side}/> }
-        }
-      </g>
-    }
-  </Panels>
-}
-
-// While the paper is on, nothing of the mosaic is in the page.
-view Backing() {
-  <Panels move={game.move_under_way} travel={playback.travel} side={@side}>
-    view contents(part) {
-      <Paper tiles={@sheet.tiles.filter(it => lies_on(part, it.spot.cell))} side={@side}/>
-    }
-  </Panels>
 }
 
 // The letters and numbers are on the bench, so they stay put while the sheet moves.

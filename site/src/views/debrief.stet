@@ -1,10 +1,12 @@
 // What the desk shows once the paper is off.
 import icons { Icon }
 import ../game
+import ../replay
 import ../rules/pieces { Piece }
 import ../rules/review { finding_for }
 import ../wording { explanation, headline, piece_name, remark }
 import ./glass { PieceIcon }
+import ./moves { MovesToReplay }
 
 pub view Debrief() {
   <div class="verdict" class.solved={game.verdict == :solved} tabindex="-1" autofocus>
@@ -15,6 +17,7 @@ pub view Debrief() {
     for i, piece in game.puzzle.solution key i { <FindingRow piece={piece}/> }
   </ul>
   <Onward/>
+  <MovesToReplay/>
 }
 
 view FindingRow(piece: Piece) {
@@ -34,7 +37,9 @@ view FindingRow(piece: Piece) {
 
 view Onward() {
   <div class="onward">
-    if game.verdict == :solved and game.level.next() is some(next) {
+    if game.verdict != :solved {
+      <button class="primary big" on.click={replay.play_all()}>"See the replay"</button>
+    } else if game.level.next() is some(next) {
       <button class="primary big" on.click={game.deal(next)}>"Next mosaic"</button>
     }
     <button class="big" on.click={game.deal(game.level)}>"Try another"</button>

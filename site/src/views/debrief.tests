@@ -24,7 +24,7 @@ test "the right answer is praised, shown on the bare mosaic, and leads on" {
   tab = after_answering(("C4", "up"), ("A3", "right"))
   expect verdict_on(tab)
     == ["Every piece in its place", "You followed the sheet through every move."]
-  expect pieces_in(tab, ".mosaic") == ["fish on C4, pointing up", "bird on A3, pointing right"]
+  expect pieces_in(tab, ".real") == ["fish on C4, pointing up", "bird on A3, pointing right"]
 
   // The tile from the top left corner is now at the bottom right, flipped and turned.
   expect tab.attribute(css(".tile:first-child"), "transform")

@@ -2,12 +2,12 @@
 import icons { Icon }
 import ../game
 import ../link
-import ../playback { Pace }
-import ../wording { move_name, spot_name }
+import ../playback
+import ../wording { spot_name }
 import ./debrief { Debrief }
 import ./glass { PieceIcon }
-import ./guides { MoveIcon }
 import ./markers { Tray }
+import ./moves { MovesSoFar, PaceChoice }
 
 pub view Desk() {
   <section class="desk">
@@ -77,32 +77,6 @@ view Mark() {
       <Icon name={icons.eye}/>
       "Look again"
     </button>
-  </div>
-}
-
-// A move isn't named until it begins.
-view MovesSoFar() {
-  <ol class="rows moves" aria-label="Moves">
-    for i, move in game.puzzle.moves key i {
-      <li class.current={game.stage == :watching and i + 1 == playback.moves_begun}>
-        if i < playback.moves_begun {
-          <MoveIcon move={move}/>
-          {move_name(move)}
-        } else {
-          <span class="muted">"Still to come"</span>
-        }
-      </li>
-    }
-  </ol>
-}
-
-view PaceChoice() {
-  <div class="segmented pace" role="group" aria-label="Pace">
-    for pace in Pace.all {
-      <button aria-pressed={pace == playback.pace} on.click={playback.set_pace(pace)}>
-        {pace.label}
-      </button>
-    }
   </div>
 }
 

@@ -15,7 +15,7 @@ table emblem(kind: Kind) -> Str {
 }
 
 table engraving(kind: Kind) -> Str {
-  :fish => "M-4 -14 v1 M4 -14 v1 M-6 -4 Q0 1 6 -4"
+  :fish => "M-4 -14 v1 M4 -14 v1 M0 -2 V12"
   :bird => ""
   :leaf => "M0 19 V-12 M-9 6 L0 14 L9 6 M-7 -4 L0 3 L7 -4"
   :bee  => "M-10 9 H10 M-9 17 H9 M5 -9 L10 3 M-5 -9 L-10 3"

@@ -10,7 +10,7 @@
 .tray > li { padding: 0.2rem 0.45rem; border: 2px solid transparent; border-radius: 0.75rem }
 .tray > .held { border-color: var(--paper-back); background: color-mix(in srgb, var(--paper) 22%, transparent) }
 
-.marker { display: flex; flex: 1; align-items: center; gap: 0.7rem; padding: 0; text-align: start }
+.marker { display: flex; flex: 1; justify-content: start; align-items: center; gap: 0.7rem; padding: 0; text-align: start }
 .marker span { display: grid; line-height: 1.2 }
 .marker b { text-transform: capitalize }
 .marker small { color: var(--muted-foreground) }

@@ -1,0 +1,82 @@
+import test_tabs { BrowserTab, css, wait }
+import ./playing { answer_teapot, open_puzzle, pieces_in, teapot }
+
+with test_tabs
+
+const design: List<Text> = ["fish on A2, pointing right", "bird on B4, pointing up"]
+const flipped: List<Text> = ["fish on D2, pointing left", "bird on C4, pointing up"]
+const solution: List<Text> = ["fish on C4, pointing up", "bird on A3, pointing right"]
+
+fn after_answering(fish: (Str, Str), bird: (Str, Str)) -> BrowserTab {
+  tab = open_puzzle(teapot)
+  answer_teapot(tab, fish, bird)
+  tab
+}
+
+fn caption(tab: BrowserTab) -> Text { tab.texts(css(".caption")).join("") }
+
+test "the ghosts keep up with the pieces until the skipped move, and then stay behind" {
+  tab = after_answering(("D2", "left"), ("C4", "up"))
+  expect tab.texts(css(".moves li:last-child .badge")) == ["skipped?"]
+  expect tab.count(css(".badge")) == 1
+
+  tab.type("Moves made", "0")
+  expect pieces_in(tab, ".real") == design and pieces_in(tab, ".ghosts") == design
+  tab.type("Moves made", "1")
+  expect pieces_in(tab, ".real") == flipped and pieces_in(tab, ".ghosts") == flipped
+  expect caption(tab) == "Move 1 of 2: Flip the sheet left to right"
+  tab.type("Moves made", "1.5")
+  expect pieces_in(tab, ".real .panel-lifted") == flipped
+  expect pieces_in(tab, ".ghosts .panel-resting") == flipped
+  expect caption(tab) == "Move 2: the sheet moves, but your picture may have stayed put."
+  tab.type("Moves made", "2")
+  expect pieces_in(tab, ".real") == solution and pieces_in(tab, ".ghosts") == flipped
+}
+
+test "of two slips, the ghosts make the one whose move was chosen" {
+  tab = after_answering(("B1", "down"), ("D2", "left"))
+  expect tab.texts(css(".badge")) == ["other way?", "other way?"]
+  tab.click(css(".moves li:first-child button"))
+  wait(10s)
+  expect pieces_in(tab, ".ghosts") == ["fish on A3, pointing right", "bird on B1, pointing down"]
+  tab.click(css(".moves li:last-child button"))
+  expect pieces_in(tab, ".ghosts") == flipped
+  wait(10s)
+  expect pieces_in(tab, ".ghosts") == ["fish on B1, pointing down", "bird on D2, pointing left"]
+}
+
+test "an answer that no slip explains is traced back, and no move is blamed" {
+  tab = after_answering(("A1", "up"), ("A3", "right"))
+  expect tab.count(css(".badge")) == 0
+  tab.type("Moves made", "0")
+  expect pieces_in(tab, ".ghosts") == ["fish on D4, pointing right", "bird on B4, pointing up"]
+  expect caption(tab) == "To land on your marks, they’d have had to start on the dashes."
+}
+
+test "the replay plays through see-through paper, can be paused, and ends on the review" {
+  tab = after_answering(("A1", "up"), ("A3", "right"))
+  tab.click("See the replay")
+  wait(4s)
+  tab.click("Pause")
+  wait(1m)
+  expect pieces_in(tab, ".real") == flipped and tab.count(css(".tracing.shown")) > 0
+  tab.click("Play")
+  wait(3s)
+  expect pieces_in(tab, ".real") == solution and tab.count(css(".tracing.shown")) == 0
+  expect tab.is_visible("Not quite") and tab.is_visible("Play")
+}
+
+test "a right answer has no ghosts" {
+  tab = after_answering(("C4", "up"), ("A3", "right"))
+  tab.click("Play")
+  expect pieces_in(tab, ".real") == design and pieces_in(tab, ".ghosts") == []
+}
+
+test "a smaller mosaic can be chosen in the middle of a replay" {
+  tab = after_answering(("D2", "left"), ("C4", "up"))
+  tab.click(css(".moves li:last-child button"))
+  wait(1s)
+  tab.click("1. The Sailboat")
+  wait(10s)
+  expect tab.count(css(".piece")) == 1 and tab.is_visible("Glue on the paper")
+}

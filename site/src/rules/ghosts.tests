@@ -1,0 +1,28 @@
+import ./levels { Level }
+import ./pieces { look_alike }
+import ./puzzle { Mistake }
+import ./review { judge }
+
+test "ghosts part from the pieces at the slip, and end on an answer that's blamed on it" (
+  level: Level,
+  seed: Int,
+  mistake: Mistake,
+) {
+  puzzle = level.deal(seed)
+  for at in 0..puzzle.moves.size {
+    slip = Slip { at, mistake }
+    ghosts = Ghosts.making(slip, puzzle)
+    for made in 0..=puzzle.moves.size {
+      real = carry_all(puzzle.design.pieces, puzzle.moves[..made], level.side)
+      expect look_alike(ghosts.after(made), real) == (made <= at)
+    }
+
+    expect judge(puzzle, ghosts.after(puzzle.moves.size)).slips().has(slip)
+  }
+}
+
+test "ghosts that are traced back from any answer end on it" (level: Level, seed: Int, other: Int) {
+  puzzle = level.deal(seed)
+  answer = level.deal(other).solution
+  expect Ghosts.traced_back(answer, puzzle).after(puzzle.moves.size) == answer
+}

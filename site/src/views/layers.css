@@ -1,0 +1,2 @@
+.tracing { opacity: 0; transition: opacity 0.4s; --paper: #fbf3e0; --paper-back: #f0dfbd }
+.tracing.shown { opacity: 0.62 }

@@ -1,0 +1,67 @@
+// The layers that are stacked on the board. Each shows the moment that the playhead is at.
+import ../art/motion { Part }
+import ../game
+import ../playback
+import ../replay
+import ../rules/moves { Move }
+import ../rules/pieces { Piece, carry_all }
+import ../rules/sheet { Sheet, Tile }
+import ./glass { PieceOnBoard }
+import ./panels { Panels }
+import ./paper { Paper }
+import ./tiles { Tiles }
+
+live side = game.level.side
+live sheet = Sheet(@side).after_all(game.moves_made)
+
+fn tiles_on(part: Part) -> List<Tile> {
+  @sheet.tiles.filter(tile => part.has(tile.spot.cell, game.move_under_way, @side))
+}
+
+pub view Backing() {
+  <Panels move={game.move_under_way} travel={playback.travel} side={@side}>
+    view contents(part) { <Paper tiles={tiles_on(part)} side={@side}/> }
+  </Panels>
+}
+
+// The stones, and then the glass. In a replay, see-through paper and the ghosts come between.
+pub view Mosaic() {
+  live is_replaying = game.stage == :reviewing and replay.is_rewound
+
+  <Panels move={game.move_under_way} travel={playback.travel} side={@side}>
+    view contents(part) {
+      <Tiles level={game.level} tiles={tiles_on(part)}/>
+      if game.stage == :reviewing {
+        <g class="tracing" class.shown={@is_replaying}>
+          <Paper tiles={tiles_on(part)} side={@side}/>
+        </g>
+      }
+    }
+  </Panels>
+  if replay.has_ghosts {
+    <div class="layer ghosts" role="group" aria-label="Your mental picture">
+      <Pieces
+        pieces={replay.ghosts.after(game.moves_made.size)}
+        move={
+          if game.move_under_way is none { none } else { replay.ghosts.step(game.moves_made.size) }
+        }
+      />
+    </div>
+  }
+  <div class="layer real" role="group" aria-label="The pieces">
+    <Pieces
+      pieces={carry_all(game.puzzle.design.pieces, game.moves_made, @side)}
+      move={game.move_under_way}
+    />
+  </div>
+}
+
+view Pieces(pieces: List<Piece>, move: Move?) {
+  <Panels move={move} travel={playback.travel} side={@side}>
+    view contents(part) {
+      for i, piece in pieces key i {
+        if part.has(piece.spot.cell, move, @side) { <PieceOnBoard piece={piece} side={@side}/> }
+      }
+    }
+  </Panels>
+}

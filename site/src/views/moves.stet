@@ -1,0 +1,72 @@
+// The list of moves, and the controls that play them.
+import icons { Icon }
+import ../game
+import ../playback { Pace }
+import ../replay
+import ../wording { move_name }
+import ./guides { MoveIcon }
+
+// A move isn't named until it begins.
+pub view MovesSoFar() {
+  <ol class="rows moves" aria-label="Moves">
+    for i, move in game.puzzle.moves key i {
+      <li class.current={game.stage == :watching and i + 1 == playback.moves_begun}>
+        if i < playback.moves_begun {
+          <MoveIcon move={move}/>
+          {move_name(move)}
+        } else {
+          <span class="muted">"Still to come"</span>
+        }
+      </li>
+    }
+  </ol>
+}
+
+pub view MovesToReplay() {
+  <ol class="rows moves" aria-label="Moves">
+    for i, move in game.puzzle.moves key i {
+      <li class.current={replay.is_rewound and i + 1 == playback.moves_begun}>
+        <button class="plain" title="Replay move {i + 1}" on.click={replay.play_move(i)}>
+          <MoveIcon move={move}/>
+          <span class="name">{move_name(move)}</span>
+          if replay.slip_at(i) is some(slip) {
+            <span class="badge warning">
+              if slip.mistake == :skipped { "skipped?" } else { "other way?" }
+            </span>
+          }
+        </button>
+      </li>
+    }
+  </ol>
+}
+
+pub view PaceChoice() {
+  <div class="segmented pace" role="group" aria-label="Pace">
+    for pace in Pace.all {
+      <button aria-pressed={pace == playback.pace} on.click={playback.set_pace(pace)}>
+        {pace.label}
+      </button>
+    }
+  </div>
+}
+
+pub view Scrubber() {
+  <div class="scrubber">
+    <button
+      class="icon"
+      aria-label={if playback.is_playing { "Pause" } else { "Play" }}
+      on.click={playback.play_or_pause(game.move_count)}
+    >
+      <Icon name={if playback.is_playing { icons.pause } else { icons.play }}/>
+    </button>
+    <input
+      type="range"
+      aria-label="Moves made"
+      min="0"
+      max={game.move_count}
+      step="0.05"
+      value={playback.time}
+      on.input={playback.jump_to(value)}
+    />
+  </div>
+}
