@@ -2,6 +2,7 @@ import widgets/toasts
 import ./views/bench { Bench }
 import ./views/desk { Desk }
 import ./views/gallery { Gallery }
+import ./views/markers { CarriedMarker }
 
 view Page() {
   <div class="page">
@@ -13,6 +14,7 @@ view Page() {
       <Bench/>
       <Desk/>
     </main>
+    <CarriedMarker/>
     <toasts.ToastList/>
   </div>
 }

@@ -16,3 +16,7 @@ pub fn aim(index: Size, facing: Facing) { @draft.aim(index, facing) }
 pub fn clear(cell: Cell) {
   if @draft.marker_on(cell) is some(index) { @draft.lift(index) }
 }
+
+pub fn drop(index: Size, target: Cell?) {
+  if target is some(cell) { @draft.place(index, cell) } else { @draft.lift(index) }
+}

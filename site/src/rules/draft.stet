@@ -5,6 +5,10 @@ import ./pieces { Kind, Piece }
 // A marker that has no cell is still in the tray.
 pub data Marker { kind: Kind, cell: Cell? = none, facing: Facing = :up }
 
+pub fn Marker.piece(self) -> Piece? {
+  Piece { kind: @kind, spot: Spot { cell: try @cell, facing: @facing } }
+}
+
 // `held` is the marker that the next tap on an empty cell puts there.
 pub type Draft {
   pub readonly side: Side,
@@ -23,11 +27,7 @@ pub fn Draft.new(kinds: [Kind], side: Side) -> Draft {
   Draft { side, markers: kinds.map(kind => Marker { kind }), held: 0 }
 }
 
-pub fn Draft.pieces(self) -> List<Piece> {
-  @markers.filter_map(marker => {
-    Piece { kind: marker.kind, spot: Spot { cell: try marker.cell, facing: marker.facing } }
-  })
-}
+pub fn Draft.pieces(self) -> List<Piece> { @markers.filter_map(marker => marker.piece()) }
 
 // The first marker that's still in the tray.
 pub fn Draft.waiting(self) -> Size? { @markers.find_where(marker => marker.cell is none) }

@@ -14,3 +14,10 @@
 .marker span { display: grid; line-height: 1.2 }
 .marker b { text-transform: capitalize }
 .marker small { color: var(--muted-foreground) }
+
+.cells .draggable,
+.marker { cursor: grab; touch-action: none }
+.carried { opacity: 0.3 }
+
+.in-hand { position: fixed; top: -1.25rem; left: -1.25rem; z-index: 1; pointer-events: none }
+.in-hand :global(svg) { display: block; scale: 2; filter: drop-shadow(0 2px 3px #0007) }

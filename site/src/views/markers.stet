@@ -2,6 +2,7 @@
 import icons { Icon }
 import widgets/list_keys
 import ../art/layout { board_size }
+import ../dragging
 import ../marking
 import ../rules/draft { Marker }
 import ../rules/grid { Cell, Facing, Side, all_cells }
@@ -9,7 +10,10 @@ import ./glass { PieceIcon, PieceOnBoard }
 
 pub view Marks(side: Side) {
   <svg class="layer marks" viewBox="0 0 {board_size} {board_size}" aria-hidden="true">
-    for i, piece in marking.draft.pieces() key i { <PieceOnBoard piece={piece} side={side}/> }
+    for i, marker in marking.draft.markers key i {
+      piece = marker.piece() else continue
+      <g class.carried={dragging.carried == some(i)}><PieceOnBoard piece={piece} side={side}/></g>
+    }
   </svg>
 }
 
@@ -19,15 +23,16 @@ pub view Cells(side: Side) {
 
   <div class="layer cells" role="group" aria-label="Cells" style.--side={side}>
     for cell in all_cells(side) key cell {
-      <button
-        class="plain"
+      <Handle
+        marker={marking.draft.marker_on(cell)}
+        class="cell"
         id="cell-{cell.name()}"
         aria-label={cell_label(cell)}
         tabindex={if cell == @cursor { 0 } else { -1 }}
         on.focus={@cursor = cell}
-        on.click={marking.tap(cell)}
+        on.tap={marking.tap(cell)}
         on.keydown={press_key(event, cell, side)}
-      ></button>
+      ></Handle>
     }
   </div>
 }
@@ -54,6 +59,34 @@ fn step(move: list_keys.Move, position: Int, side: Side) -> Int {
   list_keys.item_after(move, position, side, :stop, _ => true) else position
 }
 
+// A button from which a marker can also be dragged.
+view Handle(marker: Size?, on.tap, children: view(), ...button) {
+  <button
+    class="plain"
+    class.draggable={marker is not none}
+    on.click={if dragging.is_tap(event) { on.tap() }}
+    on.pointerdown={dragging.press(marker, event)}
+    on.pointermove={dragging.follow(event)}
+    on.pointerup={dragging.release(event)}
+    on.pointercancel={dragging.cancel()}
+    ...
+  >
+    children()
+  </button>
+}
+
+// The marker that's under the pointer during a drag.
+pub view CarriedMarker() {
+  drag = dragging.drag else return
+  marker = marking.draft.markers.get(drag.marker) else return
+
+  if drag.has_moved {
+    <div class="in-hand" style.translate="{drag.at.0}px {drag.at.1}px">
+      <PieceIcon kind={marker.kind} facing={marker.facing}/>
+    </div>
+  }
+}
+
 pub view Tray() {
   <ul class="rows tray">
     for i, marker in marking.draft.markers key i { <TrayRow index={i} marker={marker}/> }
@@ -64,11 +97,12 @@ view TrayRow(index: Size, marker: Marker) {
   live name = marker_name(index)
 
   <li class.held={index == marking.draft.held}>
-    <button
-      class="plain marker"
+    <Handle
+      marker={index}
+      class="marker"
       aria-label="Pick up the {@name}"
       aria-pressed={index == marking.draft.held}
-      on.click={marking.hold(index)}
+      on.tap={marking.hold(index)}
     >
       <PieceIcon kind={marker.kind} facing={marker.facing}/>
       <span>
@@ -77,7 +111,7 @@ view TrayRow(index: Size, marker: Marker) {
           if marker.cell is some(cell) { "on {cell.name()}" } else { "not placed" }
         </small>
       </span>
-    </button>
+    </Handle>
     <div class="segmented">
       for facing in Facing.all {
         <button

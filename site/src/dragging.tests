@@ -1,0 +1,54 @@
+import test_tabs { BrowserTab, css }
+import ./playing { open_puzzle, pieces_in, teapot, watch_moves }
+
+with test_tabs
+
+const fish = "C4, fish pointing up"
+
+fn with_fish_placed() -> BrowserTab {
+  tab = open_puzzle(teapot)
+  watch_moves(tab)
+  tab.click("C4")
+  tab
+}
+
+fn start_dragging_fish(tab: BrowserTab) {
+  tab.point_at(fish, 20.0, 20.0)
+  tab.pointer_down()
+  tab.point_at("B2", 20.0, 20.0)
+}
+
+test "markers are dragged from the tray, across the board, and off it" {
+  tab = with_fish_placed()
+  tab.drag("Pick up the bird", "A3")
+  tab.drag(fish, "D1")
+  expect pieces_in(tab, ".marks") == ["fish on D1, pointing up", "bird on A3, pointing up"]
+  tab.drag("D1, fish pointing up", css("h1"))
+  expect pieces_in(tab, ".marks") == ["bird on A3, pointing up"]
+  tab.click("B2")
+  expect pieces_in(tab, ".marks") == ["fish on B2, pointing up", "bird on A3, pointing up"]
+}
+
+test "a drag that comes back to its cell doesn't turn the marker, but a shaky tap does" {
+  tab = with_fish_placed()
+  start_dragging_fish(tab)
+  expect tab.count(css(".in-hand")) == 1
+  tab.point_at(fish, 20.0, 20.0)
+  tab.pointer_up()
+  expect pieces_in(tab, ".marks") == ["fish on C4, pointing up"]
+
+  tab.pointer_down()
+  tab.point_at(fish, 23.0, 23.0)
+  tab.pointer_up()
+  expect pieces_in(tab, ".marks") == ["fish on C4, pointing right"]
+}
+
+test "a drag is dropped if the paper is peeled in the middle of it" {
+  tab = with_fish_placed()
+  tab.click("A3")
+  start_dragging_fish(tab)
+  tab.press_in("Peel off the paper", "enter")
+  tab.pointer_up()
+  expect tab.count(css(".in-hand")) == 0
+  expect pieces_in(tab, ".marks") == ["fish on C4, pointing up", "bird on A3, pointing up"]
+}
