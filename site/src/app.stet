@@ -1,4 +1,5 @@
 import widgets/toasts
+import widgets/tooltips
 import ./views/bench { Bench }
 import ./views/desk { Desk }
 import ./views/gallery { Gallery }
@@ -16,5 +17,6 @@ view Page() {
     </main>
     <CarriedMarker/>
     <toasts.ToastList/>
+    <tooltips.Tooltips/>
   </div>
 }

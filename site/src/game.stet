@@ -4,14 +4,19 @@ import widgets/toasts
 import ./link
 import ./marking
 import ./playback
+import ./record
 import ./rules/levels { Level }
 import ./rules/puzzle { Puzzle }
 import ./rules/review { judge }
 
 pub type Stage = studying | gluing | watching | marking | peeling | reviewing
 
+// Only a puzzle that the page dealt counts toward the player's record.
+pub type Source = dealt | linked
+
 pub var level = Level.sailboat
 pub var puzzle = Level.sailboat.deal(new_seed())
+pub var source = Source.dealt
 pub var stage = Stage.studying
 pub var has_looked_again = false
 
@@ -35,23 +40,31 @@ fn new_seed() -> Int { Random.below(1_000_000_000) }
 
 pub fn deal(chosen: Level) {
   if link.is_in_address() { router.replace("/") }
-  begin(chosen, chosen.deal(new_seed()))
+  begin(chosen, chosen.deal(new_seed()), :dealt)
 }
 
-task open_link {
-  if not link.is_in_address() { return }
+task open_page {
   if link.from_address() is some((linked_level, linked_puzzle)) {
-    begin(linked_level, linked_puzzle)
-  } else {
+    return begin(linked_level, linked_puzzle, :linked)
+  }
+
+  if link.is_in_address() {
     toasts.show("That link isn’t a fair puzzle, so here’s a fresh one.", kind: :warning)
   }
+
+  deal(record.first_unsolved() else :rooster)
 }
 
-fn begin(chosen: Level, dealt: Puzzle) {
+fn begin(chosen: Level, fresh: Puzzle, from: Source) {
+  // An answer still counts if the player doesn't wait for the paper to come off.
+  if @stage == :peeling { keep_score() }
+
   study()
   @level = chosen
-  @puzzle = dealt
+  @puzzle = fresh
+  @source = from
   @has_looked_again = false
+  marking.start(fresh.design.pieces.map(piece => piece.kind), chosen.side)
 }
 
 // The player's marks are kept while they take another look.
@@ -82,10 +95,6 @@ task lay_paper {
 task finish_watching {
   run while @stage == :watching and playback.moves_made == @move_count
 
-  if not @has_looked_again {
-    marking.start(@puzzle.design.pieces.map(it => it.kind), @level.side)
-  }
-
   @stage = :marking
   Window.focus("cell-A1")
 }
@@ -100,7 +109,12 @@ task lift_paper {
   run while @stage == :peeling
 
   await roll_paper_to(0.0, 1.8)
+  keep_score()
   @stage = :reviewing
+}
+
+fn keep_score() {
+  if @source == :dealt and @verdict == :solved { record.add(@level, not @has_looked_again) }
 }
 
 fn roll_paper_to(goal: F64, seconds: F64) {

@@ -1,6 +1,7 @@
 // What the desk shows once the paper is off.
 import icons { Icon }
 import ../game
+import ../record
 import ../replay
 import ../rules/pieces { Piece }
 import ../rules/review { finding_for }
@@ -12,12 +13,23 @@ pub view Debrief() {
   <div class="verdict" class.solved={game.verdict == :solved} tabindex="-1" autofocus>
     <h3>{headline(game.verdict)}</h3>
     <p>{explanation(game.verdict)}</p>
+    if game.verdict == :solved and game.source == :dealt { <p>{reward()}</p> }
   </div>
   <ul class="rows findings">
     for i, piece in game.puzzle.solution key i { <FindingRow piece={piece}/> }
   </ul>
   <Onward/>
   <MovesToReplay/>
+}
+
+fn reward() -> Text {
+  star = if game.has_looked_again {
+    "Do it at first look for a star."
+  } else {
+    "That earns a star."
+  }
+
+  if record.is_complete { "{star} All eight mosaics are unwrapped!" } else { star }
 }
 
 view FindingRow(piece: Piece) {

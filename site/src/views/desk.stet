@@ -13,7 +13,7 @@ pub view Desk() {
   <section class="desk">
     <hgroup>
       <h2>{game.level.title}</h2>
-      <p>{game.level.lesson}</p>
+      <p>{subtitle()}</p>
     </hgroup>
     match game.stage {
       :studying => <Study/>
@@ -26,6 +26,13 @@ pub view Desk() {
       }
     }
   </section>
+}
+
+fn subtitle() -> Str {
+  match game.source {
+    :dealt => game.level.lesson
+    :linked => "A puzzle from a link."
+  }
 }
 
 view Study() {
@@ -77,6 +84,9 @@ view Mark() {
       <Icon name={icons.eye}/>
       "Look again"
     </button>
+    if game.source == :dealt and not game.has_looked_again {
+      <small class="muted">"A first look earns a star."</small>
+    }
   </div>
 }
 

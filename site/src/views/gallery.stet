@@ -1,22 +1,32 @@
-// The row of mosaics to choose from.
+// The row of mosaics to choose from. Each is half under paper until it has been solved.
+import icons { Icon }
 import ../art/pictures { stones_across }
 import ../art/stones { thumbnail_patches }
 import ../game
+import ../record
 import ../rules/levels { Level }
 import ./tiles { Patches }
 
 pub view Gallery() {
   <nav class="gallery" aria-label="Mosaics">
     for level in Level.all {
+      standing = record.standing(level)
       <button
         class="plain"
         aria-label="{level.number()}. {level.title}"
+        aria-description={standing.label}
+        data-tip="{level.title}, {standing.label}"
         aria-current={if level == game.level { "true" } else { "false" }}
         on.click={game.deal(level)}
       >
-        <svg viewBox="0 0 {stones_across} {stones_across}" aria-hidden="true">
+        <svg class="picture" viewBox="0 0 {stones_across} {stones_across}" aria-hidden="true">
           <Patches patches={thumbnail_patches(level)}/>
         </svg>
+        match standing {
+          :unsolved => <span class="wrapping">"{level.number()}"</span>
+          :solved => {}
+          :starred => <Icon class="star" name={icons.star}/>
+        }
       </button>
     }
   </nav>

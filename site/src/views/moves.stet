@@ -26,7 +26,7 @@ pub view MovesToReplay() {
   <ol class="rows moves" aria-label="Moves">
     for i, move in game.puzzle.moves key i {
       <li class.current={replay.is_rewound and i + 1 == playback.moves_begun}>
-        <button class="plain" title="Replay move {i + 1}" on.click={replay.play_move(i)}>
+        <button class="plain" data-tip="Replay move {i + 1}" on.click={replay.play_move(i)}>
           <MoveIcon move={move}/>
           <span class="name">{move_name(move)}</span>
           if replay.slip_at(i) is some(slip) {

@@ -1,0 +1,94 @@
+import test_tabs { BrowserTab, css, open_tab }
+import ./playing { answer_teapot, mark, open_puzzle, peel, teapot, watch_moves }
+
+with test_tabs
+
+fn standings(tab: BrowserTab) -> List<Text> {
+  ["1. The Sailboat", "2. The Teapot"].map(name => tab.attribute(name, "aria-description") else "")
+}
+
+// Plays the sailboat as a person would, from nothing but what the page says.
+fn follow_the_fish(tab: BrowserTab) -> (Text, Text) {
+  [_, _, _, _, cell, _, facing] = tab.texts(css(".starts li"))[0].words().list()
+    else panic("the page words the start differently")
+  (column, row, pointing) = (Int(cell[0] - 'A'), Int(cell[1] - '1'), facing.replace(".", ""))
+  watch_moves(tab)
+  if tab.is_visible("Flip the sheet left to right") {
+    ("{"DCBA"[column..column + 1]}{row + 1}", exchange(pointing, "left", "right"))
+  } else {
+    ("{"ABCD"[column..column + 1]}{4 - row}", exchange(pointing, "up", "down"))
+  }
+}
+
+fn exchange(word: Str, one: Str, other: Str) -> Text {
+  if word == one { other } else if word == other { one } else { word }
+}
+
+fn mark_the_sailboat(tab: BrowserTab, looks_again: Bool) {
+  (cell, facing) = follow_the_fish(tab)
+  if looks_again {
+    tab.click("Look again")
+    watch_moves(tab)
+  }
+
+  mark(tab, "fish", (cell, facing))
+}
+
+test "a first look earns a star, which is kept, and the page reopens on the next mosaic" {
+  tab = open_tab("/")
+  mark_the_sailboat(tab, false)
+  peel(tab)
+  expect tab.is_visible("That earns a star.")
+  tab.reload()
+  expect standings(tab) == ["solved at first look", "not solved yet"]
+  expect tab.count(css(".star")) == 1 and tab.count(css(".wrapping")) == 7
+  expect tab.texts(css(".desk h2")) == ["The Teapot"]
+}
+
+test "a second look earns no star, and doesn't take one away" {
+  tab = open_tab("/")
+  for (looks_again, standing) in [
+    (true, "solved"),
+    (false, "solved at first look"),
+    (true, "solved at first look"),
+  ] {
+    mark_the_sailboat(tab, looks_again)
+    peel(tab)
+    expect standings(tab)[0] == standing
+    tab.click("Try another")
+  }
+}
+
+test "an answer counts even if the player leaves while the paper is coming off" {
+  tab = open_tab("/")
+  mark_the_sailboat(tab, false)
+  tab.click("Peel off the paper")
+  tab.click("2. The Teapot")
+  expect standings(tab) == ["solved at first look", "not solved yet"]
+}
+
+test "a wrong answer earns nothing" {
+  tab = open_tab("/")
+  (cell, facing) = follow_the_fish(tab)
+  mark(tab, "fish", (cell, if facing == "up" { "down" } else { "up" }))
+  peel(tab)
+  expect standings(tab)[0] == "not solved yet"
+}
+
+test "a linked puzzle earns nothing, since its answer may be known" {
+  tab = open_puzzle(teapot)
+  answer_teapot(tab, ("C4", "up"), ("A3", "right"))
+  expect tab.is_visible("Every piece in its place") and standings(tab)[1] == "not solved yet"
+}
+
+test "one tab's win is added to another's, and the last mosaic completes the row" {
+  tab = open_tab("/")
+  mark_the_sailboat(tab, false)
+  tab.store(
+    :local,
+    "record",
+    `{"solved":["teapot","snail","lighthouse","cat","whale","mountain","rooster"]}`,
+  )
+  peel(tab)
+  expect tab.is_visible("That earns a star. All eight mosaics are unwrapped!")
+}
