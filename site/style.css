@@ -34,6 +34,9 @@ h1 { font-size: 2rem; margin: 0 }
 
 .big { min-height: 3rem; font-size: 1.05rem }
 
+.onward { display: flex; gap: 0.5rem }
+.onward button { flex: 1 }
+
 .rows { display: grid; gap: 0.35rem; margin: 0; padding: 0; list-style: none }
 .rows > li { display: flex; align-items: center; gap: 0.7rem; margin: 0 }
 

@@ -5,14 +5,15 @@ import ./link
 import ./marking
 import ./playback
 import ./record
+import ./rules/design { Design }
 import ./rules/levels { Level }
 import ./rules/puzzle { Puzzle }
 import ./rules/review { judge }
 
-pub type Stage = studying | gluing | watching | marking | peeling | reviewing
+pub type Stage = designing | studying | gluing | watching | marking | peeling | reviewing
 
 // Only a puzzle that the page dealt counts toward the player's record.
-pub type Source = dealt | linked
+pub type Source = dealt | linked | homemade
 
 pub var level = Level.sailboat
 pub var puzzle = Level.sailboat.deal(new_seed())
@@ -38,9 +39,13 @@ pub live can_peel = @stage == :marking and marking.draft.waiting() is none
 
 fn new_seed() -> Int { Random.below(1_000_000_000) }
 
-pub fn deal(chosen: Level) {
-  if link.is_in_address() { router.replace("/") }
-  begin(chosen, chosen.deal(new_seed()), :dealt)
+pub fn deal(chosen: Level) { begin(chosen, chosen.deal(new_seed()), :dealt) }
+
+// Returns false if no fair moves were found for the design.
+pub fn deal_on(design: Design) -> Bool {
+  fresh = @level.deal_on(design, new_seed()) else return false
+  begin(@level, fresh, :homemade)
+  true
 }
 
 task open_page {
@@ -58,13 +63,29 @@ task open_page {
 fn begin(chosen: Level, fresh: Puzzle, from: Source) {
   // An answer still counts if the player doesn't wait for the paper to come off.
   if @stage == :peeling { keep_score() }
+  if from != :linked and link.is_in_address() { router.replace("/") }
 
   study()
   @level = chosen
   @puzzle = fresh
   @source = from
   @has_looked_again = false
-  marking.start(fresh.design.pieces.map(piece => piece.kind), chosen.side)
+  clear_marks()
+}
+
+fn clear_marks() {
+  marking.start(@puzzle.design.pieces.map(piece => piece.kind), @level.side)
+}
+
+pub fn start_designing() {
+  marking.start([:fish, :fish, :bird, :bird, :leaf, :bee], @level.side)
+  @stage = :designing
+  Window.focus("cell-A1")
+}
+
+pub fn stop_designing() {
+  clear_marks()
+  @stage = :studying
 }
 
 // The player's marks are kept while they take another look.

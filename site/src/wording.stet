@@ -1,4 +1,5 @@
 // How the page puts things into words.
+import ./rules/design { Flaw }
 import ./rules/grid { Spot }
 import ./rules/moves { Move }
 import ./rules/pieces { Piece }
@@ -16,6 +17,15 @@ pub fn move_name(move: Move) -> Text {
     :turn(panel, spin) => "Turn the {panel.label} {spin.name}"
     :swap(:left_right) => "Swap the left and right halves"
     :swap(:top_bottom) => "Swap the top and bottom halves"
+  }
+}
+
+pub fn ruling(flaw: Flaw?) -> Text {
+  match flaw {
+    none => "Accepted. Any flip or turn of this design would show."
+    some(:symmetric(symmetry)) => "Rejected. The pieces look the same when {symmetry.label}."
+    some(:empty) => "Tap a cell to set down a piece."
+    some(:off_the_sheet | :crowded) => "Each piece needs a cell of its own."
   }
 }
 

@@ -3,9 +3,11 @@ import ../game
 import ../playback
 import ../replay
 import ../rules/grid { Side, column_name }
-import ../wording { move_name, parting }
+import ../wording { move_name, parting, ruling }
+import ../workshop
+import ./designer { Axis }
 import ./guides { Guide }
-import ./layers { Backing, Mosaic }
+import ./layers { Backing, BareStones, Mosaic }
 import ./markers { Cells, Marks }
 import ./moves { Scrubber }
 import ./paper { Fold, Grain }
@@ -19,6 +21,12 @@ pub view Bench() {
       <Grain/>
       // While the paper is on, nothing of the mosaic is in the page.
       match game.stage {
+        :designing => {
+          <BareStones/>
+          <Axis/>
+          <Marks side={@side}/>
+          <Cells side={@side}/>
+        }
         :studying => <Mosaic/>
         :gluing => {
           <Mosaic/>
@@ -50,6 +58,7 @@ pub view Bench() {
 
 fn caption() -> Text {
   match game.stage {
+    :designing => ruling(workshop.flaw)
     :studying | :gluing => "Remember each piece’s cell, and the way its tip points."
     :watching => latest_move() else "Here come the moves."
     :marking | :peeling => "Which way up now?"

@@ -12,6 +12,3 @@
 .findings div { display: grid; flex: 1; line-height: 1.3 }
 .findings div span::first-letter { text-transform: uppercase }
 .findings small { color: var(--muted-foreground) }
-
-.onward { display: flex; gap: 0.5rem }
-.onward button { flex: 1 }

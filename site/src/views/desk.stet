@@ -5,6 +5,7 @@ import ../link
 import ../playback
 import ../wording { spot_name }
 import ./debrief { Debrief }
+import ./designer { Designer }
 import ./glass { PieceIcon }
 import ./markers { Tray }
 import ./moves { MovesSoFar, PaceChoice }
@@ -16,6 +17,7 @@ pub view Desk() {
       <p>{subtitle()}</p>
     </hgroup>
     match game.stage {
+      :designing => <Designer/>
       :studying => <Study/>
       :gluing | :watching => <Watch/>
       :marking => <Mark/>
@@ -29,9 +31,11 @@ pub view Desk() {
 }
 
 fn subtitle() -> Str {
+  if game.stage == :designing { return "Lay out a design to play, or to send to a friend." }
   match game.source {
     :dealt => game.level.lesson
     :linked => "A puzzle from a link."
+    :homemade => "Your own design, with fresh moves."
   }
 }
 
@@ -50,7 +54,16 @@ view Study() {
   </ul>
   <PaceChoice/>
   <button class="primary big" on.click={game.glue_paper()}>"Glue on the paper"</button>
-  <div class="row extras"><ShareButton/></div>
+  <div class="row extras">
+    // The workshop borrows the markers, which hold the player's answer during a second look.
+    if not game.has_looked_again {
+      <button class="ghost small" on.click={game.start_designing()}>
+        <Icon name={icons.pencil_ruler}/>
+        "Lay your own"
+      </button>
+    }
+    <ShareButton/>
+  </div>
 }
 
 view Watch() {

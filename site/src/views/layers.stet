@@ -1,4 +1,5 @@
 // The layers that are stacked on the board. Each shows the moment that the playhead is at.
+import ../art/layout { board_size }
 import ../art/motion { Part }
 import ../game
 import ../playback
@@ -22,6 +23,12 @@ pub view Backing() {
   <Panels move={game.move_under_way} travel={playback.travel} side={@side}>
     view contents(part) { <Paper tiles={tiles_on(part)} side={@side}/> }
   </Panels>
+}
+
+pub view BareStones() {
+  <svg class="layer" viewBox="0 0 {board_size} {board_size}">
+    <Tiles level={game.level} tiles={@sheet.tiles}/>
+  </svg>
 }
 
 // The stones, and then the glass. In a replay, see-through paper and the ghosts come between.

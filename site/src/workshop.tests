@@ -1,0 +1,56 @@
+import test_tabs { BrowserTab, css }
+import ./playing { mark, open_puzzle, pieces_in, teapot, watch_moves }
+
+with test_tabs
+
+fn in_workshop(spelling: Str) -> BrowserTab {
+  tab = open_puzzle(spelling)
+  tab.click("Lay your own")
+  tab
+}
+
+test "a symmetric design is rejected, with its axis, until the symmetry is broken" {
+  tab = in_workshop(teapot)
+  expect tab.is_disabled("Use this design")
+  mark(tab, "fish", ("A2", "right"))
+  mark(tab, "fish 2", ("D2", "left"))
+  expect tab.is_visible("Rejected. The pieces look the same when flipped left to right.")
+  expect tab.attribute(css(".axis path:first-child"), "d") == "M0 -1.04 V1.04"
+  expect tab.is_disabled("Use this design")
+
+  tab.click("Point the fish 2 up")
+  expect tab.is_visible("Accepted. Any flip or turn of this design would show.")
+  expect tab.count(css(".axis")) == 0 and not tab.is_disabled("Use this design")
+}
+
+test "the player's design is the one that's played, with only the pieces that were set down" {
+  tab = in_workshop(teapot)
+  tab.click("Pick up the bee")
+  mark(tab, "bee", ("C1", "left"))
+  tab.click("Use this design")
+  expect tab.texts(css(".starts li")) == ["The bee starts on C1, pointing left."]
+  expect tab.address() == "/"
+  watch_moves(tab)
+  expect tab.texts(css(".tray small")) == ["not placed"] and tab.count(css(".moves li")) == 2
+}
+
+test "canceling brings back the puzzle, with none of the workshop's markers" {
+  tab = in_workshop(teapot)
+  tab.click("A1")
+  tab.click("Cancel")
+  expect pieces_in(tab, ".real") == ["fish on A2, pointing right", "bird on B4, pointing up"]
+  watch_moves(tab)
+  expect tab.texts(css(".tray small")) == ["not placed", "not placed"]
+  tab.click("Look again")
+  expect not tab.is_visible("Lay your own")
+}
+
+test "a design that a level's moves can't reach is explained, and can be mended" {
+  tab = in_workshop("mountain.fish-A1-up.swap-left_right")
+  tab.click("A1")
+  tab.click("Use this design")
+  expect tab.has_text(css(".toast"), "No moves were found that all matter to this design.")
+  tab.click("C3")
+  tab.click("Use this design")
+  expect tab.count(css(".starts li")) == 2
+}
