@@ -16,12 +16,12 @@
   display: flex;
   flex-wrap: wrap;
   align-items: center;
-  justify-content: space-between;
-  gap: 0.75rem 1.5rem;
+  gap: 0.6rem;
   margin-bottom: 1.1rem;
 }
 
 h1 { font-size: 2rem; margin: 0 }
+.masthead > button { margin-inline-end: auto }
 
 .studio { display: grid; grid-template-columns: minmax(0, 1fr) 24rem; gap: 2rem; align-items: start }
 

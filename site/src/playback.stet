@@ -18,6 +18,7 @@ pub live pace = @saved_pace.value
 // How many moves have been made. At 1.5, the second move is half over.
 pub var time = 0.0
 var destination = 0.0
+var is_suspended = false
 
 pub live is_playing = @time != @destination
 pub live moves_made = @time.floor().to_int_clamped(0, 999)
@@ -47,10 +48,12 @@ pub fn play_or_pause(move_count: Int) {
   play_to(move_count)
 }
 
+pub fn suspend(is_on: Bool) { @is_suspended = is_on }
+
 pub fn set_pace(chosen: Pace) { @saved_pace.set(chosen) }
 
 task advance {
-  run while @is_playing
+  run while @is_playing and not @is_suspended
 
   var last_frame = await Window.next_frame()
   loop {

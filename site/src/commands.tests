@@ -1,0 +1,32 @@
+import test_tabs { css, wait }
+import ./playing { open_puzzle, teapot }
+
+with test_tabs
+
+test "a whole round can be played with the keys, and each works only when it should" {
+  tab = open_puzzle(teapot)
+  tab.set_frame_rate(10)
+  for key in ["k", "p", "g", "n"] { tab.press(key) }
+  wait(2s)
+  tab.press("k")
+  wait(10s)
+  expect tab.is_visible("Go on")
+  tab.press("k")
+  wait(10s)
+  for key in ["g", "n", "down", "down", "down", "right", "right", "enter", "p"] { tab.press(key) }
+  for key in ["up", "left", "left", "enter", "enter", "p"] { tab.press(key) }
+  wait(3s)
+  expect tab.is_visible("Every piece in its place")
+  tab.press("n")
+  expect tab.is_visible("Glue on the paper")
+}
+
+test "the moves wait while the help is open" {
+  tab = open_puzzle(teapot)
+  tab.click("Glue on the paper")
+  tab.click("How to play")
+  wait(1m)
+  tab.click("Got it")
+  wait(1s)
+  expect tab.texts(css(".caption")) == ["Move 1 of 2: Flip the sheet left to right"]
+}
