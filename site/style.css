@@ -28,7 +28,7 @@ h1 { font-size: 2rem; margin: 0 }
 /* The board is a stack of drawings, each of which covers all of it. */
 .layer { position: absolute; inset: 0; width: 100%; height: 100%; overflow: visible }
 
-.desk { display: grid; gap: 1rem; align-content: start }
+.desk { display: grid; gap: 0.85rem; align-content: start }
 .desk :is(h2, h3, p) { margin: 0 }
 .desk h2 { font: 700 1.7rem/1.2 var(--font-heading) }
 

@@ -1,4 +1,5 @@
-import test_tabs { css, open_tab, wait }
+import test_tabs { BrowserTab, css, open_tab, wait }
+import ./playing { mark, open_puzzle, peel, teapot, watch_moves }
 
 with test_tabs
 
@@ -62,4 +63,62 @@ test "choosing another mosaic stops the moves, whenever it's done" {
     wait(10s)
     expect tab.count(css(".piece")) == 1 and tab.count(css(".paper, .guide")) == 0
   }
+}
+
+test "someone who asked for less motion sees each move's arrow, and nothing travels" {
+  tab = open_puzzle(teapot)
+  tab.set_reduced_motion(true)
+  tab.click("Glue on the paper")
+  wait(2s)
+  expect tab.count(css(".guide")) == 1
+  expect (tab.attribute(css(".panel-lifted"), "style") else "").contains("rotateY(0deg)")
+  wait(4s)
+  expect tab.is_visible("Which way up now?")
+}
+
+fn center_of(tab: BrowserTab, target: Str) -> (F64, F64) {
+  box = tab.bounding_box(target)
+  (box.x + box.width / 2.0, box.y + box.height / 2.0)
+}
+
+test "in a real browser, each move carries a piece to the very place where it's next drawn" {
+  set_time_limit(2m)
+  moves = "flip-left-top_bottom~turn-bottom_left-clockwise~swap-left_right~flip-whole-left_right"
+    + "~swap-top_bottom~turn-whole-counterclockwise"
+  tab = open_puzzle("mountain.leaf-A2-right.{moves}")
+  watch_moves(tab)
+  tab.click("A1")
+  peel(tab)
+  for made in 1..=6 {
+    tab.type("Moves made", "{made - 1}.95")
+    carried = center_of(tab, css(".real .body"))
+    tab.type("Moves made", "{made}")
+    landed = center_of(tab, css(".real .body"))
+    expect (carried.0 - landed.0).hypot(carried.1 - landed.1) < 1.0
+  }
+}
+
+test "every stage of the largest mosaic fits a small phone" {
+  set_time_limit(2m)
+  tab = open_tab("/")
+  tab.resize(340, 640)
+  tab.click("8. The Rooster")
+  expect not tab.overflows_horizontally(css("html"))
+  watch_moves(tab)
+  for cell in ["A1", "B1", "C1", "D1"] { tab.click(cell) }
+  expect not tab.overflows_horizontally(css("html"))
+  peel(tab)
+  expect not tab.overflows_horizontally(css("html"))
+}
+
+test "clicking at random breaks nothing, from the start or from a review" {
+  set_time_limit(2m)
+  open_tab("/").run_random_steps(60)
+
+  tab = open_puzzle(teapot)
+  watch_moves(tab)
+  mark(tab, "fish", ("C1", "down"))
+  mark(tab, "bird", ("A2", "right"))
+  peel(tab)
+  tab.run_random_steps(60)
 }

@@ -95,6 +95,7 @@ pub fn look_again() {
 }
 
 fn study() {
+  if @stage != :studying { Window.scroll_into_view("bench") }
   playback.jump_to(0.0)
   @cover = 0.0
   @stage = :studying

@@ -33,12 +33,14 @@ pub live travel = if @is_calm { 0.0 } else { travel_at(@progress) }
 pub fn prefers_calm() -> Bool { Window.matches_media("(prefers-reduced-motion: reduce)") }
 
 pub fn jump_to(moment: F64) {
-  @is_calm = prefers_calm()
   @time = moment
   @destination = moment
 }
 
-pub fn play_to(move_count: Int) { @destination = F64(move_count) }
+pub fn play_to(move_count: Int) {
+  @is_calm = prefers_calm()
+  @destination = F64(move_count)
+}
 
 pub fn pause() { @destination = @time }
 

@@ -35,3 +35,9 @@
 .down-side { inset: 0 calc(100% + 0.8rem) 0 auto; grid-auto-rows: 1fr }
 
 .caption { position: relative; margin: 0; min-height: 1.6em; text-align: center; font: 1.25rem/1.3 var(--font-heading) }
+
+@media (max-width: 54rem) {
+  .bench { gap: 1.1rem; padding: 2.4rem 0.5rem 0.6rem; border-radius: 0.9rem }
+  .caption { min-height: 2.6em; font-size: 1.05rem; align-content: center }
+  .down-side { right: calc(100% + 0.6rem) }
+}

@@ -7,7 +7,7 @@ import ./markers { Tray }
 pub view Designer() {
   <p>
     "Set down as many pieces as you like, and tap one to turn it. "
-    "A design that would hide a wrong flip is rejected, which takes twins."
+    "Twins that mirror each other would hide a wrong flip, so a symmetric design is rejected."
   </p>
   <Tray/>
   <div class="onward">

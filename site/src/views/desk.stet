@@ -1,6 +1,6 @@
 // The words and controls beside the bench, which change with the stage of the round.
 import icons { Icon }
-import ../game
+import ../game { Stage }
 import ../link
 import ../playback
 import ../wording { spot_name }
@@ -11,11 +11,12 @@ import ./markers { Tray }
 import ./moves { MovesSoFar, PaceChoice }
 
 pub view Desk() {
-  <section class="desk">
+  <section class="desk" class.studying={game.stage == :studying}>
     <hgroup>
       <h2>{game.level.title}</h2>
       <p>{subtitle()}</p>
     </hgroup>
+    if game.stage != :designing { <Steps/> }
     match game.stage {
       :designing => <Designer/>
       :studying => <Study/>
@@ -39,6 +40,23 @@ fn subtitle() -> Str {
   }
 }
 
+table step_of(stage: Stage) -> Str {
+  :designing or :studying => "Study"
+  :gluing or :watching    => "Watch"
+  :marking                => "Mark"
+  :peeling or :reviewing  => "Reveal"
+}
+
+view Steps() {
+  <ol class="steps" aria-label="Steps">
+    for step in ["Study", "Watch", "Mark", "Reveal"] {
+      <li aria-current={if step == step_of(game.stage) { "step" } else { "false" }}>
+        {step}
+      </li>
+    }
+  </ol>
+}
+
 view Study() {
   <p>
     "Paper will hide this mosaic while it makes {game.move_count.with_noun("move", "moves")}. "
@@ -52,8 +70,8 @@ view Study() {
       </li>
     }
   </ul>
-  <PaceChoice/>
   <button class="primary big" on.click={game.glue_paper()}>"Glue on the paper"</button>
+  <PaceChoice/>
   <div class="row extras">
     // The workshop borrows the markers, which hold the player's answer during a second look.
     if not game.has_looked_again {

@@ -28,3 +28,7 @@ button[aria-current="true"] { box-shadow: 0 0 0 2px var(--background), 0 0 0 5px
 }
 
 .star { position: absolute; right: -0.35rem; bottom: -0.35rem; width: 1.3rem; height: 1.3rem; fill: #ffc400; color: #6b4a00; stroke-width: 1.5 }
+
+@media (max-width: 54rem) {
+  .gallery { width: 100%; gap: 0.4rem }
+}

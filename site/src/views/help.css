@@ -3,3 +3,7 @@
 .help > :last-child { margin: 0 }
 h2 { font: 700 1.6rem var(--font-heading); outline: none }
 .example { display: flex; flex: none; align-items: center; gap: 0.4rem }
+
+@media (max-width: 30rem) {
+  .rows > li { display: grid; gap: 0.1rem; margin-bottom: 0.4rem }
+}

@@ -5,7 +5,7 @@
 :global(.other-side) .paper { fill: var(--paper-back) }
 
 .paper { shape-rendering: crispEdges }
-.crease { stroke: #6b4a1f38; stroke-width: 0.5 }
+.crease { stroke: #6b4a1f47; stroke-width: 0.7 }
 
 /* The flap is brightest just before it curls into the fold. */
 .flap {
