@@ -12,15 +12,39 @@ pub fn Piece.after(self, move: Move, side: Side) -> Piece {
 }
 
 pub fn Piece.after_all(self, moves: [Move], side: Side) -> Piece {
-  claim result.kind == @kind
+  claim result.kind == @kind and result.spot == carried(@spot, moves, side)
 
   var spot = @spot
-  for move in moves { spot = move.carry(spot, side) }
+  for made, move in moves {
+    invariant spot == carried(@spot, moves[..made], side)
+
+    spot = move.carry(spot, side)
+  }
+
   Piece { kind: @kind, spot }
+}
+
+// Each move is made once, in order.
+spec fn carried(spot: Spot, moves: [Move], side: Side) -> Spot {
+  last = moves.last() else return spot
+  last.carry(carried(spot, moves[..moves.size - 1], side), side)
+}
+
+// However many moves are made, no piece leaves the sheet, and no two come to share a cell.
+pub proof fn pieces_stay_apart(a: Spot, b: Spot, moves: [Move], side: Side) {
+  claim carried(a, moves, side).cell.is_on(side) == a.cell.is_on(side)
+  claim (carried(a, moves, side).cell == carried(b, moves, side).cell) == (a.cell == b.cell)
+
+  if moves.size > 0 { pieces_stay_apart(a, b, moves[..moves.size - 1], side) }
 }
 
 // Where the pieces are once all the moves have been made.
 pub fn carry_all(pieces: [Piece], moves: [Move], side: Side) -> List<Piece> {
+  claim result.size == pieces.size
+  claim every i, piece in pieces {
+    result[i].kind == piece.kind and result[i].spot == carried(piece.spot, moves, side)
+  }
+
   pieces.map(piece => piece.after_all(moves, side))
 }
 

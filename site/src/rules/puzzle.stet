@@ -68,6 +68,13 @@ pub type Puzzle {
 pub fn Puzzle.of(design: Design, moves: [Move]) -> Puzzle? {
   claim if result is some(puzzle) { puzzle.design == design and puzzle.moves == moves }
 
+  // Nothing else is refused.
+  claim if result is none {
+    leads_to(design, moves, design.pieces)
+      or not slips_leading_to(design, moves, carry_all(design.pieces, moves, design.side))
+        .is_empty()
+  }
+
   solution = carry_all(design.pieces, moves, design.side)
   if look_alike(design.pieces, solution) { return none }
   if not slips_leading_to(design, moves, solution).is_empty() { return none }

@@ -1,3 +1,6 @@
+import ./grid { Facing }
+import ./pieces { Piece }
+
 // Draws the sheet with a letter for each tile. Those that are turned over are capitals.
 fn letters(sheet: Sheet) -> Text {
   names = all_cells(4).map(cell => {
@@ -34,4 +37,15 @@ test "every cell has exactly one tile, whatever the moves" (side: Side, moves: L
 test "undoing the moves restores the sheet" (side: Side, moves: List<Move>) {
   undoing = moves.reversed().map(move => move.undoing())
   expect Sheet(side).after_all(moves).after_all(undoing) == Sheet(side)
+}
+
+test "a piece stays on the tile that it started on" (
+  side: Side,
+  facing: Facing,
+  moves: List<Move>,
+) {
+  for tile in Sheet(side).after_all(moves).tiles {
+    piece = Piece { kind: :fish, spot: Spot { cell: tile.home, facing } }
+    expect piece.after_all(moves, side).spot.cell == tile.spot.cell
+  }
 }
