@@ -85,7 +85,6 @@ pub proof fn shows_a_missed_flip(design: Design, way: Way) {
 
   symmetry: Symmetry = if way == :left_right { :left_right } else { :top_bottom }
   prove not symmetry.takes(design.pieces, design.pieces, design.side)
-  prove flipped(design, way) == design.pieces.map(piece => symmetry.image(piece, design.side))
 }
 
 // Nor can one flip pass for the other.
@@ -97,14 +96,13 @@ pub proof fn shows_a_wrong_flip(design: Design) {
   mirror = Move.flip(:whole, :left_right)
   topple = Move.flip(:whole, :top_bottom)
   turned = pieces.map(piece => Symmetry.half_turn.image(piece, side))
-  prove not Symmetry.half_turn.takes(pieces, pieces, side)
   if look_alike(flipped(design, :left_right), flipped(design, :top_bottom)) {
     prove every i, piece in pieces { pieces.has(turned[i]) and turned.has(piece) } by {
-      prove flipped(design, :top_bottom).has(flipped(design, :left_right)[i])
       twin = flipped(design, :top_bottom).find(piece.after(mirror, side)) else 0
       prove pieces[twin].after(topple, side) == piece.after(mirror, side)
-      prove pieces[twin] == turned[i]
-      prove turned[twin] == piece
+
+      // So each piece and its twin are half a turn from each other.
+      prove pieces[twin] == turned[i] and turned[twin] == piece
     }
 
     prove look_alike(turned, pieces)

@@ -15,11 +15,7 @@ pub fn Piece.after_all(self, moves: [Move], side: Side) -> Piece {
   claim result.kind == @kind and result.spot == carried(@spot, moves, side)
 
   var spot = @spot
-  for made, move in moves {
-    invariant spot == carried(@spot, moves[..made], side)
-
-    spot = move.carry(spot, side)
-  }
+  for move in moves { spot = move.carry(spot, side) }
 
   Piece { kind: @kind, spot }
 }
