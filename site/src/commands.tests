@@ -1,5 +1,5 @@
 import test_tabs { css, wait }
-import ./playing { open_puzzle, teapot }
+import ./playing { icon_turns, open_puzzle, teapot }
 
 with test_tabs
 
@@ -29,4 +29,11 @@ test "the moves wait while the help is open" {
   tab.click("Got it")
   wait(1s)
   expect tab.texts(css(".caption")) == ["Move 1 of 2: Flip the sheet left to right"]
+}
+
+test "the help's examples show what each move does to a piece that points right" {
+  tab = open_puzzle(teapot)
+  tab.press("?")
+  expect icon_turns(tab, ".example > :last-child", ["fish", "bird", "leaf"])
+    == ["rotate(270)", "rotate(180)", "rotate(90)"]
 }

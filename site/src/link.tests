@@ -1,5 +1,5 @@
 import test_tabs { css, open_tab }
-import ./playing { open_puzzle, teapot }
+import ./playing { icon_turns, open_puzzle, teapot }
 
 with test_tabs
 
@@ -8,6 +8,8 @@ test "a link opens its puzzle, and the board agrees with the words beside it" {
   expect tab.texts(css(".desk h2")) == ["The Teapot"]
   expect tab.texts(css(".starts li"))
     == ["The fish starts on A2, pointing right.", "The bird starts on B4, pointing up."]
+  expect icon_turns(tab, ".starts svg", ["fish", "bird"]) == ["rotate(90)", "rotate(0)"]
+  expect tab.texts(css(".ruler span")) == ["A", "B", "C", "D", "1", "2", "3", "4"]
   expect tab.attribute(css(".piece:has(.glass-fish)"), "transform") == "translate(30 90) rotate(90)"
   expect tab.attribute(css(".piece:has(.glass-bird)"), "transform") == "translate(90 210) rotate(0)"
 }

@@ -1,5 +1,5 @@
 import test_tabs { BrowserTab, css }
-import ./playing { open_puzzle, pieces_in, teapot, watch_moves }
+import ./playing { icon_turns, open_puzzle, pieces_in, teapot, watch_moves }
 
 with test_tabs
 
@@ -25,6 +25,9 @@ test "a tap places a marker, another turns it, and the tray aims it" {
   tab.click("A3")
   expect pieces_in(tab, ".marks") == ["fish on C4, pointing right", "bird on A3, pointing left"]
   expect tab.texts(css(".tray small")) == ["on C4", "on A3"]
+  expect icon_turns(tab, ".tray svg", ["fish", "bird"]) == ["rotate(90)", "rotate(270)"]
+  arrow = css(`[aria-label="Point the bird left"] svg`)
+  expect (tab.attribute(arrow, "style") else "").contains("rotate: 270deg")
 
   tab.click("Pick up the fish")
   tab.click("B1")

@@ -45,3 +45,8 @@ pub fn peel(tab: BrowserTab) {
   wait(3s)
   expect tab.is_visible(css(".verdict"))
 }
+
+// How the small pictures of these kinds of piece are turned, in some part of the page.
+pub fn icon_turns(tab: BrowserTab, part: Str, kinds: [Str]) -> List<Text> {
+  kinds.map(kind => tab.attribute(css("{part} > g:has(.glass-{kind})"), "transform") else "")
+}

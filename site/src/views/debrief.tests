@@ -1,5 +1,5 @@
 import test_tabs { BrowserTab, css }
-import ../playing { answer_teapot, open_puzzle, peel, pieces_in, teapot, watch_moves }
+import ../playing { answer_teapot, icon_turns, open_puzzle, peel, pieces_in, teapot, watch_moves }
 
 with test_tabs
 
@@ -39,6 +39,7 @@ test "a skipped move is named when leaving it out gives the whole answer" {
     == ["One slip would explain it", "Leaving out move 1 gives exactly your answer."]
   expect tab.texts(css(".findings div > *"))
     == ["fish on C4, pointing up", "You marked C1.", "bird on A3, pointing right", "You marked A2."]
+  expect icon_turns(tab, ".findings svg", ["fish", "bird"]) == ["rotate(0)", "rotate(90)"]
   expect not tab.is_visible("Next mosaic")
 }
 

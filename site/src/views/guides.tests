@@ -1,0 +1,57 @@
+import test_tabs { BrowserTab, css }
+import ../playing { open_puzzle, peel, watch_moves }
+
+with test_tabs
+
+const six_moves = [
+  "flip-left-top_bottom",
+  "turn-bottom_left-counterclockwise",
+  "swap-left_right",
+  "flip-right-left_right",
+  "swap-top_bottom",
+  "turn-whole-clockwise",
+]
+
+fn in_review() -> BrowserTab {
+  tab = open_puzzle("mountain.leaf-A1-right.{six_moves.join("~")}")
+  watch_moves(tab)
+  tab.click("A1")
+  peel(tab)
+  tab
+}
+
+// An attribute of a part of the guide, as each move in turn is announced.
+fn at_each_move(tab: BrowserTab, part: Str, attribute: Str) -> List<Text> {
+  List.filled_by(six_moves.size, made => {
+    tab.type("Moves made", "{made}.2")
+    target = css(".guide {part}")
+    if tab.count(target) == 0 { "" } else { tab.attribute(target, attribute) else "" }
+  })
+}
+
+test "each move is named for what it does" {
+  expect in_review().texts(css(".moves .name")) == [
+    "Flip the left half top to bottom",
+    "Turn the bottom left quarter counterclockwise",
+    "Swap the left and right halves",
+    "Flip the right half left to right",
+    "Swap the top and bottom halves",
+    "Turn the sheet clockwise",
+  ]
+}
+
+test "each move's cut, hinge and arrow are drawn where it happens" {
+  tab = in_review()
+  expect at_each_move(tab, ".cut", "d") == [
+    "M0 0 H120 V240 H0 Z",
+    "M0 120 H120 V240 H0 Z",
+    "M120 0 V240",
+    "M120 0 H240 V240 H120 Z",
+    "M0 120 H240",
+    "",
+  ]
+
+  expect at_each_move(tab, ".hinge", "d") == ["M0 120 H120", "", "", "M180 0 V240", "", ""]
+  expect at_each_move(tab, ".arrow", "transform")
+    == ["rotate(90)", "scale(-1 1)", "scale(1)", "scale(1)", "rotate(90)", "scale(1)"]
+}
