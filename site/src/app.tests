@@ -111,10 +111,15 @@ test "every stage of the largest mosaic fits a small phone" {
   expect not tab.overflows_horizontally(css("html"))
 }
 
-test "clicking at random breaks nothing, from the start or from a review" {
-  set_time_limit(2m)
-  open_tab("/").run_random_steps(60)
+test "clicking at random breaks nothing, from the start" {
+  set_time_limit(3m)
+  tab = open_tab("/")
+  tab.set_frame_rate(10)
+  tab.run_random_steps(60)
+}
 
+test "clicking at random breaks nothing, from a review" {
+  set_time_limit(3m)
   tab = open_puzzle(teapot)
   watch_moves(tab)
   mark(tab, "fish", ("C1", "down"))

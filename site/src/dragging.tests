@@ -1,4 +1,4 @@
-import test_tabs { BrowserTab, css }
+import test_tabs { BrowserTab, css, open_blank_tab }
 import ./playing { open_puzzle, pieces_in, teapot, watch_moves }
 
 with test_tabs
@@ -51,4 +51,17 @@ test "a drag is dropped if the paper is peeled in the middle of it" {
   tab.pointer_up()
   expect tab.count(css(".in-hand")) == 0
   expect pieces_in(tab, ".marks") == ["fish on C4, pointing up", "bird on A3, pointing up"]
+}
+
+test "a finger can drag a marker, and its next tap still turns it" {
+  tab = open_blank_tab()
+  tab.add_touch_screen()
+  tab.visit("/?sheet={teapot}")
+  watch_moves(tab)
+  tab.tap("C4")
+  tab.finger_down(fish, 20.0, 20.0)
+  tab.finger_move("B2", 20.0, 20.0)
+  tab.finger_up()
+  tab.tap("B2, fish pointing up")
+  expect pieces_in(tab, ".marks") == ["fish on B2, pointing right"]
 }
