@@ -5,6 +5,10 @@ import test_tabs { BrowserTab, css, open_tab, wait }
 // it points right.
 pub const teapot = "teapot.fish-A2-right~bird-B4-up.flip-whole-left_right~turn-whole-clockwise"
 
+// Two slips of different kinds give one answer here, which `answer_cat_with_two_slips` marks.
+const cat = "cat.fish-D3-up~bird-B1-right~leaf-D2-right"
+  + ".flip-whole-left_right~flip-left-top_bottom~turn-whole-counterclockwise"
+
 pub fn open_puzzle(spelling: Str) -> BrowserTab { open_tab("/?sheet={spelling}") }
 
 // Sits through the moves, until it's time to mark.
@@ -38,6 +42,17 @@ pub fn answer_teapot(tab: BrowserTab, fish: (Str, Str), bird: (Str, Str)) {
   mark(tab, "fish", fish)
   mark(tab, "bird", bird)
   peel(tab)
+}
+
+// The answer fits leaving out move 1, or making move 3 the other way.
+pub fn answer_cat_with_two_slips() -> BrowserTab {
+  tab = open_puzzle(cat)
+  watch_moves(tab)
+  mark(tab, "fish", ("C1", "left"))
+  mark(tab, "bird", ("D3", "up"))
+  mark(tab, "leaf", ("B1", "up"))
+  peel(tab)
+  tab
 }
 
 pub fn peel(tab: BrowserTab) {

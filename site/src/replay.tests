@@ -1,5 +1,5 @@
 import test_tabs { BrowserTab, css, wait }
-import ./playing { answer_teapot, open_puzzle, pieces_in, teapot }
+import ./playing { answer_cat_with_two_slips, answer_teapot, open_puzzle, pieces_in, teapot }
 
 with test_tabs
 
@@ -14,6 +14,13 @@ fn after_answering(fish: (Str, Str), bird: (Str, Str)) -> BrowserTab {
 }
 
 fn caption(tab: BrowserTab) -> Text { tab.texts(css(".caption")).join("") }
+
+fn captions(tab: BrowserTab, moments: [Str]) -> List<Text> {
+  moments.map(moment => {
+    tab.type("Moves made", moment)
+    caption(tab)
+  })
+}
 
 test "the ghosts keep up with the pieces until the skipped move, and then stay behind" {
   tab = after_answering(("D2", "left"), ("C4", "up"))
@@ -43,6 +50,24 @@ test "of two slips, the ghosts make the one whose move was chosen" {
   expect pieces_in(tab, ".ghosts") == flipped
   wait(10s)
   expect pieces_in(tab, ".ghosts") == ["fish on B1, pointing down", "bird on D2, pointing left"]
+}
+
+test "the caption tells of the slip that the ghosts are making, and only at its move" {
+  tab = answer_cat_with_two_slips()
+  expect captions(tab, ["0", "0.5", "1.5", "2.5", "3"]) == [
+    "This is how the mosaic began.",
+    "Move 1: the sheet moves, but your picture may have stayed put.",
+    "Move 2 of 3: Flip the left half top to bottom",
+    "Move 3 of 3: Turn the sheet counterclockwise",
+    "The solid pieces are real, and the dashed ones are your marks.",
+  ]
+
+  tab.click(css(".moves li:last-child button"))
+  expect captions(tab, ["0.5", "1.5", "2.5"]) == [
+    "Move 1 of 3: Flip the sheet left to right",
+    "Move 2 of 3: Flip the left half top to bottom",
+    "Move 3: your picture may have gone the other way.",
+  ]
 }
 
 test "an answer that no slip explains is traced back, and no move is blamed" {

@@ -4,7 +4,7 @@ import ./rules/grid { Spot }
 import ./rules/moves { Move }
 import ./rules/pieces { Piece }
 import ./rules/puzzle { Mistake, Slip }
-import ./rules/review { Finding, Verdict }
+import ./rules/review { Finding, Verdict, moves_blamed }
 
 pub fn spot_name(spot: Spot) -> Text { "{spot.cell.name()}, pointing {spot.facing.name}" }
 
@@ -48,7 +48,7 @@ pub fn explanation(verdict: Verdict) -> Text {
 }
 
 fn blame(mistake: Mistake, slips: [Slip]) -> Text? {
-  numbers = slips.filter(slip => slip.mistake == mistake).map(slip => "{slip.at + 1}").join(" or ")
+  numbers = moves_blamed(slips, mistake).map(at => "{at + 1}").join(" or ")
   if numbers.is_empty() { return none }
   match mistake {
     :skipped => "Leaving out move {numbers} gives exactly your answer."

@@ -2,7 +2,7 @@
 import ./design { Symmetry, symmetry_between }
 import ./grid { Cell, Facing }
 import ./pieces { Piece, carry_all, look_alike }
-import ./puzzle { Puzzle, Slip, slips_leading_to }
+import ./puzzle { Mistake, Puzzle, Slip, slips_leading_to }
 
 pub type Verdict =
   | solved
@@ -12,6 +12,13 @@ pub type Verdict =
 
 pub fn Verdict.slips(self) -> List<Slip> {
   if self is :slipped(slips) { slips } else { [] }
+}
+
+// The positions of the moves that are blamed for this kind of mistake, and not for the other.
+pub fn moves_blamed(slips: [Slip], mistake: Mistake) -> List<Int> {
+  claim every at: Int { result.has(at) == slips.has(Slip { at, mistake }) }
+
+  slips.filter(slip => slip.mistake == mistake).map(slip => slip.at)
 }
 
 pub fn judge(puzzle: Puzzle, answer: [Piece]) -> Verdict {

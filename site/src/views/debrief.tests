@@ -1,5 +1,8 @@
 import test_tabs { BrowserTab, css }
-import ../playing { answer_teapot, icon_turns, open_puzzle, peel, pieces_in, teapot, watch_moves }
+import ../playing {
+  answer_cat_with_two_slips, answer_teapot, icon_turns, open_puzzle, peel, pieces_in, teapot,
+  watch_moves,
+}
 
 with test_tabs
 
@@ -52,6 +55,18 @@ test "no move is named when one direction differs from what skipping it gives" {
 test "two slips that give the same answer are both named" {
   tab = after_answering(("B1", "down"), ("D2", "left"))
   expect verdict_on(tab)[1] == "Making move 1 or 2 the other way gives exactly your answer."
+}
+
+test "slips of both kinds are each named as their own kind" {
+  tab = answer_cat_with_two_slips()
+  expect verdict_on(tab)[1]
+    == "Leaving out move 1 gives exactly your answer. "
+      + "Making move 3 the other way gives exactly your answer."
+  expect tab.texts(css(".moves li")) == [
+    "Flip the sheet left to right skipped?",
+    "Flip the left half top to bottom",
+    "Turn the sheet counterclockwise other way?",
+  ]
 }
 
 test "a mirror image of the solution is called one" {
