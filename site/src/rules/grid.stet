@@ -31,6 +31,16 @@ pub table Facing | across: Int | along: Int | degrees: Int {
   left           | -1          | 0          | 270
 }
 
+// Rows count from the top, so up is toward a lower row.
+claim Facing.up.across == 0 and Facing.up.along == -1 and Facing.up.degrees == 0
+
+// A quarter turn clockwise takes what pointed up to the right, both on the grid and when drawn.
+claim every facing: Facing {
+  facing.clockwise().across == -facing.along
+    and facing.clockwise().along == facing.across
+    and facing.clockwise().degrees == (facing.degrees + 90) % 360
+}
+
 pub table Facing.clockwise(self) -> Facing {
   :up    => :right
   :right => :down
@@ -48,4 +58,19 @@ pub data Area { left: Int, top: Int, right: Int, bottom: Int }
 
 pub fn Area.has(self, cell: Cell) -> Bool {
   @left <= cell.column < @right and @top <= cell.row < @bottom
+}
+
+// The claims say what a flip or a turn does in plain geometry. `x` runs right, and `y` runs down.
+pub spec data Vector { x: Int, y: Int }
+
+// A spot as seen from the middle of an area: the way to its cell's center, in half cells, and then
+// the way that it points. A flip or a turn does the same to both.
+pub spec fn Area.arrow_at(self, spot: Spot) -> [Vector] {
+  [
+    Vector {
+      x: 2 * spot.cell.column + 1 - @left - @right,
+      y: 2 * spot.cell.row + 1 - @top - @bottom,
+    },
+    Vector { x: spot.facing.across, y: spot.facing.along },
+  ]
 }

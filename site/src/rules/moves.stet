@@ -1,5 +1,5 @@
 // What can be done to a sheet, and where each move takes whatever lies on it.
-import ./grid { Area, Cell, Facing, Side, Spot }
+import ./grid { Area, Cell, Facing, Side, Spot, Vector }
 
 // The part of the sheet that's cut out for a move, and joined in again afterward.
 pub table Panel | label: Str             | is_square: Bool {
@@ -19,6 +19,13 @@ pub table Panel | label: Str             | is_square: Bool {
 pub type Square = Panel where it.is_square
 
 pub fn Panel.area(self, side: Side) -> Area {
+  claim every cell: Cell {
+    result.has(cell) == (cell.is_on(side) and @covers(cell, side))
+  }
+
+  claim 0 <= result.left < result.right <= side and 0 <= result.top < result.bottom <= side
+  claim @is_square == (result.right - result.left == result.bottom - result.top)
+
   half = side / 2
   (left, top, right, bottom) = match self {
     :whole => (0, 0, side, side)
@@ -34,6 +41,23 @@ pub fn Panel.area(self, side: Side) -> Area {
   }
 
   Area { left, top, right, bottom }
+}
+
+// Which of the sheet's cells a panel's name stands for.
+spec fn Panel.covers(self, cell: Cell, side: Side) -> Bool {
+  (is_left, is_top) = (2 * cell.column < side, 2 * cell.row < side)
+  match self {
+    :whole => true
+    :left => is_left
+    :right => not is_left
+    :top => is_top
+    :bottom => not is_top
+    :top_left => is_top and is_left
+    :top_right => is_top and not is_left
+    :bottom_left => not is_top and is_left
+    :bottom_right => not is_top and not is_left
+    :middle => 0 < cell.column < side - 1 and 0 < cell.row < side - 1
+  }
 }
 
 // The two sides that change places in a flip or a swap.
@@ -62,6 +86,13 @@ pub fn Move.undoing(self) -> Move {
 
 // The move that this one is easily taken for: the same thing, done the other way.
 pub fn Move.other_way(self) -> Move {
+  claim result != self
+  claim match self {
+    :flip(panel, _) => result is :flip(same, _) and same == panel
+    :turn(panel, _) => result is :turn(same, _) and same == panel
+    :swap(_) => result is :swap(_)
+  }
+
   match self {
     :flip(panel, :left_right) => :flip(panel, :top_bottom)
     :flip(panel, :top_bottom) => :flip(panel, :left_right)
@@ -102,6 +133,47 @@ table Move.pointing(self, facing: Facing) -> Facing {
   :turn(_, :clockwise)        | _               => facing.clockwise()
   :turn(_, :counterclockwise) | _               => facing.opposite().clockwise()
   _                           | _               => facing
+}
+
+// The next three say what each move's name means, without the code's own arithmetic. A flip is a
+// mirror through the middle of its panel, and leaves the rest of the sheet alone.
+pub proof fn flips_as_named(panel: Panel, way: Way, spot: Spot, side: Side) {
+  spec area = panel.area(side)
+  spec landed = Move.flip(panel, way).carry(spot, side)
+  claim if not area.has(spot.cell) { landed == spot }
+  claim if area.has(spot.cell) {
+    area.arrow_at(landed) == match way {
+      :left_right => area.arrow_at(spot).map(v => Vector { x: -v.x, y: v.y })
+      :top_bottom => area.arrow_at(spot).map(v => Vector { x: v.x, y: -v.y })
+    }
+  }
+}
+
+// A turn is a quarter turn around the middle of its panel, and leaves the rest alone.
+pub proof fn turns_as_named(panel: Square, spin: Spin, spot: Spot, side: Side) {
+  spec area = panel.area(side)
+  spec landed = Move.turn(panel, spin).carry(spot, side)
+  claim if not area.has(spot.cell) { landed == spot }
+  claim if area.has(spot.cell) {
+    area.arrow_at(landed) == match spin {
+      :clockwise => area.arrow_at(spot).map(v => Vector { x: -v.y, y: v.x })
+      :counterclockwise => area.arrow_at(spot).map(v => Vector { x: v.y, y: -v.x })
+    }
+  }
+}
+
+// A swap slides everything by half the sheet, and reverses nothing.
+pub proof fn swaps_as_named(way: Way, spot: Spot, side: Side) {
+  require spot.cell.is_on(side)
+
+  spec landed = Move.swap(way).carry(spot, side)
+  spec across = (landed.cell.column - spot.cell.column).abs()
+  spec down = (landed.cell.row - spot.cell.row).abs()
+  claim landed.cell.is_on(side) and landed.facing == spot.facing
+  claim match way {
+    :left_right => 2 * across == side and down == 0
+    :top_bottom => 2 * down == side and across == 0
+  }
 }
 
 // Nothing falls off the sheet, and since every move can be undone, no two cells are merged.
