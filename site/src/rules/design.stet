@@ -1,7 +1,7 @@
 // A design says where the pieces start. One that has a symmetry can't be made.
-import ./grid { Side }
+import ./grid { Area, Side, Spot, Vector }
 import ./moves { Move, Way }
-import ./pieces { Piece, look_alike }
+import ./pieces { Piece, are_apart, are_on_sheet, look_alike }
 
 // The seven ways to put a square back in its place, other than as it was.
 pub table Symmetry | label: Str {
@@ -14,7 +14,41 @@ pub table Symmetry | label: Str {
   counterclockwise | "turned counterclockwise"
 }
 
+// What each name means in plain geometry. The code goes by the moves instead, so that a slip in
+// either one shows against the other.
+spec fn Symmetry.of_vector(self, v: Vector) -> Vector {
+  match self {
+    :left_right => Vector { x: -v.x, y: v.y }
+    :top_bottom => Vector { x: v.x, y: -v.y }
+    :falling_diagonal => Vector { x: v.y, y: v.x }
+    :rising_diagonal => Vector { x: -v.y, y: -v.x }
+    :half_turn => Vector { x: -v.x, y: -v.y }
+    :clockwise => Vector { x: -v.y, y: v.x }
+    :counterclockwise => Vector { x: v.y, y: -v.x }
+  }
+}
+
+spec fn Symmetry.sends(self, from: Spot, to: Spot, side: Side) -> Bool {
+  sheet = Area { left: 0, top: 0, right: side, bottom: side }
+  sheet.arrow_at(to) == sheet.arrow_at(from).map(v => @of_vector(v))
+}
+
+// Whether `these`, flipped or turned like this, show the same kinds on the same spots as `those`.
+pub spec fn Symmetry.matches(self, these: [Piece], those: [Piece], side: Side) -> Bool {
+  (every a in these {
+    any b in those { a.kind == b.kind and @sends(a.spot, b.spot, side) }
+  })
+    and (every b in those {
+      any a in these { a.kind == b.kind and @sends(a.spot, b.spot, side) }
+    })
+}
+
 fn Symmetry.image(self, piece: Piece, side: Side) -> Piece {
+  claim result.kind == piece.kind
+  claim if piece.spot.cell.is_on(side) {
+    every spot: Spot { (spot == result.spot) == @sends(piece.spot, spot, side) }
+  }
+
   mirror = Move.flip(:whole, :left_right)
   topple = Move.flip(:whole, :top_bottom)
   turn = Move.turn(:whole, :clockwise)
@@ -30,14 +64,17 @@ fn Symmetry.image(self, piece: Piece, side: Side) -> Piece {
 }
 
 fn Symmetry.takes(self, these: [Piece], those: [Piece], side: Side) -> Bool {
+  claim if are_on_sheet(these, side) { result == @matches(these, those, side) }
+
   look_alike(these.map(piece => @image(piece, side)), those)
 }
 
 // The first flip or turn of the whole sheet that makes `these` look like `those`.
 pub fn symmetry_between(these: [Piece], those: [Piece], side: Side) -> Symmetry? {
+  proved require are_on_sheet(these, side)
   claim match result {
-    some(symmetry) => symmetry.takes(these, those, side)
-    none => every symmetry: Symmetry { not symmetry.takes(these, those, side) }
+    some(symmetry) => symmetry.matches(these, those, side)
+    none => every symmetry: Symmetry { not symmetry.matches(these, those, side) }
   }
 
   Symmetry.all.first_where(symmetry => symmetry.takes(these, those, side))
@@ -47,6 +84,18 @@ pub type Flaw = empty | off_the_sheet | crowded | symmetric(Symmetry)
 
 // Why these pieces can't be a design, or none if they can.
 pub fn flaw_in(pieces: [Piece], side: Side) -> Flaw? {
+  // The reason that's given is true, so nothing else is refused.
+  claim match result {
+    some(:empty) => pieces.is_empty()
+    some(:off_the_sheet) => not are_on_sheet(pieces, side)
+    some(:crowded) => not are_apart(pieces)
+    some(:symmetric(symmetry)) => symmetry.matches(pieces, pieces, side)
+    none => not pieces.is_empty()
+      and are_on_sheet(pieces, side)
+      and are_apart(pieces)
+      and (every symmetry: Symmetry { not symmetry.matches(pieces, pieces, side) })
+  }
+
   if pieces.is_empty() { return :empty }
   if not pieces.all(piece => piece.spot.cell.is_on(side)) { return :off_the_sheet }
   if is_crowded(pieces) { return :crowded }
@@ -69,7 +118,7 @@ pub type Design { pub readonly side: Side, pub readonly pieces: List<Piece> }
     every other in @pieces[..i] { other.spot.cell != piece.spot.cell }
   }
   // Every flip or turn of the whole sheet changes how the pieces look.
-  claim every symmetry: Symmetry { not symmetry.takes(@pieces, @pieces, @side) }
+  claim every symmetry: Symmetry { not symmetry.matches(@pieces, @pieces, @side) }
 
 pub fn Design.of(pieces: [Piece], side: Side) -> Design? {
   claim (result is none) == (flaw_in(pieces, side) is not none)
@@ -106,6 +155,7 @@ pub proof fn shows_a_wrong_flip(design: Design) {
     }
 
     prove look_alike(turned, pieces)
+    prove Symmetry.half_turn.takes(pieces, pieces, side)
   }
 }
 

@@ -41,7 +41,30 @@ pub fn carry_all(pieces: [Piece], moves: [Move], side: Side) -> List<Piece> {
     result[i].kind == piece.kind and result[i].spot == carried(piece.spot, moves, side)
   }
 
+  claim if are_on_sheet(pieces, side) { are_on_sheet(result, side) }
+  claim if are_apart(pieces) { are_apart(result) }
+
+  prove every a in pieces {
+    every b in pieces {
+      carried(a.spot, moves, side).cell.is_on(side) == a.spot.cell.is_on(side)
+        and (carried(a.spot, moves, side).cell == carried(b.spot, moves, side).cell)
+          == (a.spot.cell == b.spot.cell)
+    }
+  } by {
+    pieces_stay_apart(a.spot, b.spot, moves, side)
+  }
+
   pieces.map(piece => piece.after_all(moves, side))
+}
+
+pub spec fn are_on_sheet(pieces: [Piece], side: Side) -> Bool {
+  every piece in pieces { piece.spot.cell.is_on(side) }
+}
+
+pub spec fn are_apart(pieces: [Piece]) -> Bool {
+  every i, piece in pieces {
+    every other in pieces[..i] { other.spot.cell != piece.spot.cell }
+  }
 }
 
 // Whether two layouts show the same kinds in the same cells, pointing the same ways.

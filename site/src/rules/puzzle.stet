@@ -1,7 +1,7 @@
 // A puzzle is a design and the moves that are made on it. Only a fair one can be made.
 import ./design { Design }
 import ./moves { Move }
-import ./pieces { Piece, carry_all, look_alike }
+import ./pieces { Piece, are_apart, are_on_sheet, carry_all, look_alike }
 
 // One move that went wrong in the player's head. `at` is its position among the moves, from 0.
 pub data Slip { at: Int, mistake: Mistake }
@@ -57,6 +57,7 @@ pub type Puzzle {
   pub readonly solution: List<Piece>,
 }
   claim @solution == carry_all(@design.pieces, @moves, @design.side)
+  claim are_on_sheet(@solution, @design.side) and are_apart(@solution)
   // Nobody solves it by copying the design.
   claim not look_alike(@design.pieces, @solution)
   // Every move counts. Skipping any one, or making it the other way, gives a wrong answer.

@@ -35,6 +35,14 @@ pub fn judge(puzzle: Puzzle, answer: [Piece]) -> Verdict {
     every mark in answer { imagined(puzzle, slip).has(mark) }
   }
 
+  claim if result is :slipped(named) { not named.is_empty() }
+
+  // An answer that no slip explains is called the solution flipped or turned just when it is.
+  claim if result is :reoriented(how) { how.matches(puzzle.solution, answer, puzzle.design.side) }
+  claim if result == :unexplained {
+    every how: Symmetry { not how.matches(puzzle.solution, answer, puzzle.design.side) }
+  }
+
   if look_alike(puzzle.solution, answer) { return :solved }
   slips = slips_leading_to(puzzle.design, puzzle.moves, answer)
   if not slips.is_empty() { return :slipped(slips) }
