@@ -23,6 +23,37 @@ test "a symmetric design is rejected, with its axis, until the symmetry is broke
   expect tab.count(css(".axis")) == 0 and not tab.is_disabled("Use this design")
 }
 
+test "each symmetry of a pair of twins is named, and drawn where it lies" {
+  // The first fish is on B1, pointing left. In a drawing, -1 -1 is the board's top left corner.
+  ring = "M0 -0.2 A0.2 0.2 0 0 1 0 0.2 A0.2 0.2 0 0 1 0 -0.2"
+  for (twin, name, axis) in [
+    (("C1", "right"), "flipped left to right", "M0 -1.04 V1.04"),
+    (("B4", "left"), "flipped top to bottom", "M-1.04 0 H1.04"),
+    (("A2", "up"), "flipped over the diagonal from the top left", "M-1.03 -1.03 L1.03 1.03"),
+    (("D3", "down"), "flipped over the diagonal from the bottom left", "M-1.03 1.03 L1.03 -1.03"),
+    (("C4", "right"), "given half a turn", ring),
+  ] {
+    tab = in_workshop(teapot)
+    mark(tab, "fish", ("B1", "left"))
+    mark(tab, "fish 2", twin)
+    expect tab.texts(css(".caption")) == ["Rejected. The pieces look the same when {name}."]
+    expect tab.attribute(css(".axis path:first-child"), "d") == axis
+    expect tab.attribute(css(".axis path:last-child"), "d") == axis
+    expect tab.is_disabled("Use this design")
+    tab.close()
+  }
+}
+
+test "a design is judged on its own mosaic's sheet" {
+  tab = in_workshop("mountain.fish-A1-up.swap-left_right")
+  mark(tab, "fish", ("A2", "right"))
+  mark(tab, "fish 2", ("D2", "left"))
+  expect not tab.is_disabled("Use this design")
+  tab.click("Pick up the fish 2")
+  tab.click("F2")
+  expect tab.is_visible("Rejected. The pieces look the same when flipped left to right.")
+}
+
 test "the player's design is the one that's played, with only the pieces that were set down" {
   tab = in_workshop(teapot)
   tab.click("Pick up the bee")

@@ -74,6 +74,29 @@ test "a mirror image of the solution is called one" {
   expect verdict_on(tab)[1].starts_with("You marked the real pattern, flipped left to right.")
 }
 
+test "each flip and turn of the solution is called by its own name" {
+  // The fish lands on C2, pointing right, and the bird on D4, pointing up.
+  for (fish, bird, name) in [
+    (("B2", "left"), ("A4", "up"), "flipped left to right"),
+    (("C3", "right"), ("D1", "down"), "flipped top to bottom"),
+    (("B3", "down"), ("D4", "left"), "flipped over the diagonal from the top left"),
+    (("C2", "up"), ("A1", "right"), "flipped over the diagonal from the bottom left"),
+    (("B3", "left"), ("A1", "down"), "given half a turn"),
+    (("C3", "down"), ("A4", "right"), "turned clockwise"),
+    (("B2", "up"), ("D1", "left"), "turned counterclockwise"),
+  ] {
+    tab = open_puzzle("teapot.fish-A2-right~bird-B4-up.swap-left_right")
+    answer_teapot(tab, fish, bird)
+    expect verdict_on(tab) == [
+      "Right pattern, wrong way up",
+      "You marked the real pattern, {name}. "
+        + "No single skipped or reversed move gives your whole answer.",
+    ]
+
+    tab.close()
+  }
+}
+
 test "a piece in the right cell still has to point the right way" {
   tab = after_answering(("C4", "down"), ("A3", "right"))
   expect tab.texts(css(".findings small"))
