@@ -1,7 +1,7 @@
 // A design says where the pieces start. One that has a symmetry can't be made.
 import ./grid { Area, Side, Spot, Vector }
 import ./moves { Move, Way }
-import ./pieces { Piece, are_apart, are_on_sheet, look_alike }
+import ./pieces { Piece, are_apart, are_on_sheet, carried, carry_all, look_alike }
 
 // The seven ways to put a square back in its place, other than as it was.
 pub table Symmetry | label: Str {
@@ -161,4 +161,71 @@ pub proof fn shows_a_wrong_flip(design: Design) {
 
 spec fn flipped(design: Design, way: Way) -> [Piece] {
   design.pieces.map(piece => piece.after(:flip(:whole, way), design.side))
+}
+
+// The seven symmetries are all that there are. However often the whole sheet is flipped and turned,
+// a design only looks as it did once every tile is back as it was.
+pub proof fn has_one_way_up(design: Design, moves: [Move], spot: Spot) {
+  require every move in moves { keeps_sheet_whole(move) }
+  require spot.cell.is_on(design.side)
+  claim if look_alike(carry_all(design.pieces, moves, design.side), design.pieces) {
+    carried(spot, moves, design.side) == spot
+  }
+
+  (pieces, side) = (design.pieces, design.side)
+  comes_to_a_symmetry(moves, spot, side)
+  if net_effect(moves) is some(net) {
+    prove every piece in pieces {
+      net.sends(piece.spot, carried(piece.spot, moves, side), side)
+    } by {
+      comes_to_a_symmetry(moves, piece.spot, side)
+    }
+
+    prove not net.takes(pieces, pieces, side)
+    prove carry_all(pieces, moves, side) == pieces.map(piece => net.image(piece, side))
+  }
+}
+
+spec fn keeps_sheet_whole(move: Move) -> Bool { move is :flip(:whole, _) | :turn(:whole, _) }
+
+// The symmetry that these flips and turns come to, or none if they cancel out. One vector that lies
+// on no axis is enough to tell which.
+spec fn net_effect(moves: [Move]) -> Symmetry? {
+  last = moves.last() else return none
+  followed_by(net_effect(moves[..moves.size - 1]), last)
+}
+
+spec fn followed_by(first: Symmetry?, move: Move) -> Symmetry? {
+  second: Symmetry = match move {
+    :flip(_, :left_right) => :left_right
+    :flip(_, :top_bottom) => :top_bottom
+    :turn(_, :clockwise) => :clockwise
+    else => :counterclockwise
+  }
+
+  probe = Vector { x: 1, y: 2 }
+  moved = second.of_vector(if first is some(it) { it.of_vector(probe) } else { probe })
+  Symmetry.all.first_where(symmetry => symmetry.of_vector(probe) == moved)
+}
+
+spec fn has_effect(net: Symmetry?, from: Spot, to: Spot, side: Side) -> Bool {
+  to.cell.is_on(side)
+    and if net is some(symmetry) { symmetry.sends(from, to, side) } else { to == from }
+}
+
+proof fn one_more_move(net: Symmetry?, move: Move, from: Spot, to: Spot, side: Side) {
+  require keeps_sheet_whole(move) and has_effect(net, from, to, side)
+  claim has_effect(followed_by(net, move), from, move.carry(to, side), side)
+}
+
+proof fn comes_to_a_symmetry(moves: [Move], spot: Spot, side: Side) {
+  require every move in moves { keeps_sheet_whole(move) }
+  require spot.cell.is_on(side)
+  claim has_effect(net_effect(moves), spot, carried(spot, moves, side), side)
+
+  if moves.last() is some(last) {
+    earlier = moves[..moves.size - 1]
+    comes_to_a_symmetry(earlier, spot, side)
+    one_more_move(net_effect(earlier), last, spot, carried(spot, earlier, side), side)
+  }
 }

@@ -1,6 +1,5 @@
 import ./grid { Cell, Facing, Spot }
 import ./helpers { piece }
-import ./pieces { carry_all }
 
 fn flaw_in_twins(first: Str, facing: Facing, second: Str, other_facing: Facing) -> Flaw? {
   flaw_in([piece(:fish, first, facing), piece(:fish, second, other_facing)], 4)

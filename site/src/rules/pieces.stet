@@ -21,7 +21,7 @@ pub fn Piece.after_all(self, moves: [Move], side: Side) -> Piece {
 }
 
 // Each move is made once, in order.
-spec fn carried(spot: Spot, moves: [Move], side: Side) -> Spot {
+pub spec fn carried(spot: Spot, moves: [Move], side: Side) -> Spot {
   last = moves.last() else return spot
   last.carry(carried(spot, moves[..moves.size - 1], side), side)
 }
