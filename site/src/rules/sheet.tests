@@ -1,6 +1,3 @@
-import ./grid { Facing }
-import ./pieces { Piece }
-
 // Draws the sheet with a letter for each tile. Those that are turned over are capitals.
 fn letters(sheet: Sheet) -> Text {
   names = all_cells(4).map(cell => {
