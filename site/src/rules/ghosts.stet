@@ -1,14 +1,26 @@
 // The replay shows the player's mental picture as ghosts of the pieces, which end on their marks.
 import ./grid { Side }
 import ./moves { Move }
-import ./pieces { Piece, carry_all }
+import ./pieces { Piece, can_all_be_undone, carried, carry_all, look_alike }
 import ./puzzle { Puzzle, Slip }
+import ./review { judge }
 
 // There's a step for each real move, which is none where the ghosts sit that move out.
 pub type Ghosts { side: Side, start: List<Piece>, steps: List<Move?> }
 
 // Ghosts that start with the real pieces, and part from them at the slip.
 pub fn Ghosts.making(slip: Slip, puzzle: Puzzle) -> Ghosts {
+  require 0 <= slip.at < puzzle.moves.size
+  claim result.steps.size == puzzle.moves.size
+
+  // They keep up with the real pieces until the slip, and end where the slip leads.
+  claim every made in 0..=slip.at {
+    result.after(made) == carry_all(puzzle.design.pieces, puzzle.moves[..made], puzzle.design.side)
+  }
+
+  claim result.after(puzzle.moves.size)
+    == carry_all(puzzle.design.pieces, slip.applied_to(puzzle.moves), puzzle.design.side)
+
   var steps = puzzle.moves.map(move => some(move))
   steps[slip.at] = match slip.mistake {
     :skipped => none
@@ -21,13 +33,47 @@ pub fn Ghosts.making(slip: Slip, puzzle: Puzzle) -> Ghosts {
 // When no slip explains an answer, there's no telling where it went wrong. These ghosts make every
 // move, from wherever they'd have had to start.
 pub fn Ghosts.traced_back(answer: [Piece], puzzle: Puzzle) -> Ghosts {
+  claim result.steps == puzzle.moves.map(move => some(move))
+  claim result.after(puzzle.moves.size) == answer
+
   side = puzzle.design.side
-  start = carry_all(answer, puzzle.moves.reversed().map(move => move.undoing()), side)
+  undoing = puzzle.moves.reversed().map(move => move.undoing())
+  start = carry_all(answer, undoing, side)
+  prove every piece in answer {
+    carried(carried(piece.spot, undoing, side), puzzle.moves, side) == piece.spot
+  } by {
+    can_all_be_undone(piece.spot, puzzle.moves, undoing, side)
+  }
+
+  prove puzzle.moves.map(move => some(move)).filter_map(step => step) == puzzle.moves
   Ghosts { side, start, steps: puzzle.moves.map(move => some(move)) }
 }
 
-pub fn Ghosts.step(self, at: Size) -> Move? { @steps[at] }
+pub fn Ghosts.step(self, at: Size) -> Move? {
+  require at < @steps.size
+  claim never panics
+
+  @steps[at]
+}
 
 pub fn Ghosts.after(self, step_count: Size) -> List<Piece> {
+  require step_count <= @steps.size
+  claim never panics
+
   carry_all(@start, @steps[..step_count].filter_map(step => step), @side)
+}
+
+// Whichever of the named slips the ghosts make, they end on the player's marks.
+pub proof fn end_on_the_marks(puzzle: Puzzle, answer: [Piece], slip: Slip) {
+  require judge(puzzle, answer).slips().has(slip)
+  claim look_alike(Ghosts.making(slip, puzzle).after(puzzle.moves.size), answer)
+}
+
+// The step that's animated is the one that takes the ghosts to where they're next drawn.
+pub proof fn step_leads_on(ghosts: Ghosts, at: Size) {
+  require at < ghosts.steps.size
+  claim ghosts.after(at + 1) == match ghosts.step(at) {
+    none => ghosts.after(at)
+    some(move) => ghosts.after(at).map(piece => piece.after(move, ghosts.side))
+  }
 }

@@ -1,6 +1,6 @@
 // The colored pieces that the player follows.
 import ./grid { Side, Spot }
-import ./moves { Move }
+import ./moves { Move, can_be_undone }
 
 pub type Kind = fish | bird | leaf | bee
 
@@ -32,6 +32,29 @@ pub proof fn pieces_stay_apart(a: Spot, b: Spot, moves: [Move], side: Side) {
   claim (carried(a, moves, side).cell == carried(b, moves, side).cell) == (a.cell == b.cell)
 
   if moves.size > 0 { pieces_stay_apart(a, b, moves[..moves.size - 1], side) }
+}
+
+// Undoing the moves, last first, finds the spot from which they lead to this one.
+pub proof fn can_all_be_undone(spot: Spot, moves: [Move], undoing: [Move], side: Side) {
+  require undoing.size == moves.size
+  require every i, move in undoing { move == moves[moves.size - 1 - i].undoing() }
+  claim carried(carried(spot, undoing, side), moves, side) == spot
+
+  if moves.size > 0 {
+    (later, undoing_later) = (moves[1..], undoing[..moves.size - 1])
+    can_all_be_undone(spot, later, undoing_later, side)
+    can_be_undone(moves[0], carried(spot, undoing_later, side), side)
+    makes_the_first_move_first(carried(spot, undoing, side), moves, side)
+  }
+}
+
+proof fn makes_the_first_move_first(spot: Spot, moves: [Move], side: Side) {
+  require moves.size > 0
+  claim carried(spot, moves, side) == carried(moves[0].carry(spot, side), moves[1..], side)
+
+  if moves.size > 1 {
+    makes_the_first_move_first(spot, moves[..moves.size - 1], side)
+  }
 }
 
 // Where the pieces are once all the moves have been made.
