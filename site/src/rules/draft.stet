@@ -22,15 +22,34 @@ pub type Draft {
   claim every i, a in @markers {
     every j, b in @markers { i == j or a.cell is none or a.cell != b.cell }
   }
+  claim @held < @markers.size or @markers.is_empty()
 
 pub fn Draft.new(kinds: [Kind], side: Side) -> Draft {
+  // Nothing about the markers gives away where a piece is, or which way it points.
+  claim result.side == side
+  claim result.markers == kinds.map(kind => Marker { kind, cell: none, facing: :up })
+
   Draft { side, markers: kinds.map(kind => Marker { kind }), held: 0 }
 }
 
-pub fn Draft.pieces(self) -> List<Piece> { @markers.filter_map(marker => marker.piece()) }
+// What's judged, or made into a design: a piece for each marker that's on the board, and no other.
+pub fn Draft.pieces(self) -> List<Piece> {
+  claim every piece: Piece { result.has(piece) == @markers.has(marker_for(piece)) }
+  claim result.size == @markers.count(marker => marker.cell is not none)
+
+  @markers.filter_map(marker => marker.piece())
+}
+
+spec fn marker_for(piece: Piece) -> Marker {
+  Marker { kind: piece.kind, cell: piece.spot.cell, facing: piece.spot.facing }
+}
 
 // The first marker that's still in the tray.
-pub fn Draft.waiting(self) -> Size? { @markers.find_where(marker => marker.cell is none) }
+pub fn Draft.waiting(self) -> Size? {
+  claim (result is none) == (every marker in @markers { marker.cell is not none })
+
+  @markers.find_where(marker => marker.cell is none)
+}
 
 pub fn Draft.marker_on(self, cell: Cell) -> Size? {
   @markers.find_where(marker => marker.cell == some(cell))
@@ -38,23 +57,38 @@ pub fn Draft.marker_on(self, cell: Cell) -> Size? {
 
 pub fn Draft.hold(edit self, index: Size) {
   require index < @markers.size
+  claim @held == index and @markers == old @markers
 
   @held = index
 }
 
-pub fn Draft.aim(edit self, index: Size, facing: Facing) { @markers[index].facing = facing }
+pub fn Draft.aim(edit self, index: Size, facing: Facing) {
+  require index < @markers.size
+  claim is_only_change(old @markers, @markers, index, Marker { ..old @markers[index], facing })
+
+  @markers[index].facing = facing
+}
 
 // Puts a marker back in the tray.
 pub fn Draft.lift(edit self, index: Size) {
+  require index < @markers.size
+  claim is_only_change(old @markers, @markers, index, Marker { ..old @markers[index], cell: none })
+
   @markers[index].cell = none
   @held = index
 }
 
 // A marker that's in the way changes places with this one.
 pub fn Draft.place(edit self, index: Size, cell: Cell) {
-  require cell.is_on(@side)
+  require index < @markers.size and cell.is_on(@side)
   claim @markers[index].cell == some(cell)
   claim @markers.map(it => (it.kind, it.facing)) == (old @markers).map(it => (it.kind, it.facing))
+  claim every i, marker in old @markers {
+    if i != index {
+      @markers[i].cell
+        == if marker.cell == some(cell) { old @markers[index].cell } else { marker.cell }
+    }
+  }
 
   vacated = @markers[index].cell
   if @marker_on(cell) is some(other) { @markers[other].cell = vacated }
@@ -64,7 +98,29 @@ pub fn Draft.place(edit self, index: Size, cell: Cell) {
 
 // Turns the marker that's on this cell, or else puts the held one there.
 pub fn Draft.tap(edit self, cell: Cell) {
+  require not @markers.is_empty() and cell.is_on(@side)
+  claim every i, marker in old @markers {
+    if marker.cell == some(cell) {
+      is_only_change(old @markers, @markers, i, Marker {
+        ..marker,
+        facing: marker.facing.clockwise(),
+      })
+    }
+  }
+
+  claim if every marker in old @markers { marker.cell != some(cell) } {
+    is_only_change(old @markers, @markers, old @held, Marker { ..old @markers[old @held], cell })
+  }
+
   index = @marker_on(cell) else return @place(@held, cell)
   @aim(index, @markers[index].facing.clockwise())
   if @waiting() is none { @held = index }
+}
+
+// Whether the marker at `index` has become `marker`, and all the others are as they were.
+spec fn is_only_change(before: [Marker], after: [Marker], index: Int, marker: Marker) -> Bool {
+  after.size == before.size
+    and (every i, now in after {
+      now == if i == index { marker } else { before[i] }
+    })
 }
