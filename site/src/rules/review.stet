@@ -1,7 +1,7 @@
 // What the player is told about their answer, which is the list of pieces that they marked.
 import ./design { Symmetry, symmetry_between }
-import ./grid { Cell, Facing }
-import ./pieces { Piece, carry_all, look_alike }
+import ./grid { Cell, Facing, Spot }
+import ./pieces { Kind, Piece, carry_all, look_alike }
 import ./puzzle { Mistake, Puzzle, Slip, slips_leading_to }
 
 pub type Verdict =
@@ -65,6 +65,19 @@ pub type Finding =
 pub fn finding_for(piece: Piece, solution: [Piece], answer: [Piece]) -> Finding {
   claim (result == :right) == answer.has(piece)
 
+  // What the player is told that they marked, they did mark.
+  claim if result is :wrong_way(facing) {
+    answer.has(Piece { ..piece, spot: Spot { ..piece.spot, facing } })
+  }
+
+  claim if result is :wrong_cell(cells) {
+    not has_on(answer, piece.kind, piece.spot.cell)
+      and (every cell: Cell {
+        cells.has(cell)
+          == (has_on(answer, piece.kind, cell) and not has_on(solution, piece.kind, cell))
+      })
+  }
+
   if answer.has(piece) { return :right }
   if answer.first_where(mark => is_on_its_cell(mark, piece)) is some(mark) {
     return :wrong_way(mark.spot.facing)
@@ -75,6 +88,10 @@ pub fn finding_for(piece: Piece, solution: [Piece], answer: [Piece]) -> Finding 
   })
 
   :wrong_cell(strays.map(mark => mark.spot.cell))
+}
+
+spec fn has_on(pieces: [Piece], kind: Kind, cell: Cell) -> Bool {
+  any piece in pieces { piece.kind == kind and piece.spot.cell == cell }
 }
 
 fn is_on_its_cell(mark: Piece, piece: Piece) -> Bool {
