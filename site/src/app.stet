@@ -2,11 +2,27 @@ import icons { Icon }
 import widgets/toasts
 import widgets/tooltips
 import ./commands
+import ./game
+import ./record
+import ./rules/levels { Level }
 import ./views/bench { Bench }
 import ./views/desk { Desk }
 import ./views/gallery { Gallery }
 import ./views/help { Help }
 import ./views/markers { CarriedMarker }
+
+// Only a right answer to a dealt puzzle goes in the record, and only a first look earns a star.
+claim before record.add(level, is_first_look) {
+  game.source == :dealt
+    and game.verdict == :solved
+    and level == game.level
+    and is_first_look != game.has_looked_again
+}
+
+// A round only counts as dealt if its puzzle is fresh from the dealer.
+claim before game.begin(_, fresh, source) {
+  if source == :dealt { Level.deal returned fresh }
+}
 
 view Page() {
   <div class="page" on.keydown={commands.press(event)}>

@@ -55,6 +55,7 @@ test "a second look earns no star, and doesn't take one away" {
     mark_the_sailboat(tab, looks_again)
     peel(tab)
     expect standings(tab)[0] == standing
+    expect tab.is_visible("That earns a star.") == not looks_again
     tab.click("Try another")
   }
 }
@@ -79,6 +80,60 @@ test "a linked puzzle earns nothing, since its answer may be known" {
   tab = open_puzzle(teapot)
   answer_teapot(tab, ("C4", "up"), ("A3", "right"))
   expect tab.is_visible("Every piece in its place") and standings(tab)[1] == "not solved yet"
+}
+
+// The same sailboat, with a fish that the player has laid.
+fn with_own_design() -> BrowserTab {
+  tab = open_tab("/")
+  tab.click("Lay your own")
+  tab.click("B1")
+  tab.click("Use this design")
+  tab
+}
+
+test "a puzzle of the player's own earns nothing, but the next one that's dealt does" {
+  tab = with_own_design()
+  mark_the_sailboat(tab, false)
+  expect not tab.is_visible("A first look earns a star.")
+  peel(tab)
+  expect tab.texts(css(".verdict > *"))
+    == ["Every piece in its place", "You followed the sheet through every move."]
+  expect standings(tab)[0] == "not solved yet" and tab.stored(:local, "record") is none
+
+  tab.click("Try another")
+  mark_the_sailboat(tab, false)
+  expect tab.is_visible("A first look earns a star.")
+  peel(tab)
+  expect standings(tab)[0] == "solved at first look"
+}
+
+test "leaving for a dealt puzzle while the paper is coming off doesn't make the last one count" {
+  for tab in [with_own_design(), open_puzzle("sailboat.fish-B1-up.flip-whole-left_right")] {
+    mark_the_sailboat(tab, false)
+    tab.click("Peel off the paper")
+    tab.click("2. The Teapot")
+    expect standings(tab) == ["not solved yet", "not solved yet"]
+  }
+}
+
+test "a visit to the workshop that's canceled doesn't change whether a puzzle counts" {
+  for (tab, standing) in [
+    (with_own_design(), "not solved yet"),
+    (open_tab("/"), "solved at first look"),
+  ] {
+    tab.click("Lay your own")
+    tab.click("Cancel")
+    mark_the_sailboat(tab, false)
+    peel(tab)
+    expect standings(tab)[0] == standing
+  }
+}
+
+test "right marks earn nothing until the paper is peeled" {
+  tab = open_tab("/")
+  mark_the_sailboat(tab, false)
+  tab.click("2. The Teapot")
+  expect standings(tab) == ["not solved yet", "not solved yet"]
 }
 
 test "one tab's win is added to another's, and the last mosaic completes the row" {
