@@ -37,6 +37,14 @@ pub live answer = marking.draft.pieces()
 pub live verdict = judge(@puzzle, @answer)
 pub live can_peel = @stage == :marking and marking.draft.waiting() is none
 
+// The board is drawn at the level's size, and the answer is judged at the design's.
+tested claim @puzzle.design.side == @level.side and marking.draft.side == @level.side
+
+// No answer is judged with a piece left out, or with one from the workshop.
+tested claim if @stage is :peeling | :reviewing {
+  @answer.map(piece => piece.kind) == @puzzle.solution.map(piece => piece.kind)
+}
+
 fn new_seed() -> Int { Random.below(1_000_000_000) }
 
 pub fn deal(chosen: Level) { begin(chosen, chosen.deal(new_seed()), :dealt) }

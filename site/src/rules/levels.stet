@@ -51,6 +51,8 @@ const quarters: List<Square> = [:top_left, :top_right, :bottom_left, :bottom_rig
 const most_tries = 3000
 
 pub fn Level.deal(self, seed: Int) -> Puzzle {
+  claim result.design.side == @side
+
   var rng = random.new(seed)
   loop {
     design = Design.of(scatter(@kinds(), @side, edit rng), @side) else continue
@@ -60,6 +62,8 @@ pub fn Level.deal(self, seed: Int) -> Puzzle {
 
 // This level's sorts of move, on a design of the player's own.
 pub fn Level.deal_on(self, design: Design, seed: Int) -> Puzzle? {
+  claim if result is some(puzzle) { puzzle.design == design }
+
   var rng = random.new(seed)
   for _ in 0..most_tries {
     if Puzzle.of(design, @draw_moves(edit rng)) is some(puzzle) { return puzzle }

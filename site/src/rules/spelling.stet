@@ -29,6 +29,8 @@ fn spell_move(move: Move) -> Text {
 }
 
 pub fn read_puzzle(text: Str) -> (Level, Puzzle)? {
+  claim if result is some((named, puzzle)) { puzzle.design.side == named.side }
+
   [name, pieces, moves] = text.split('.').list() else return none
   level = try Level.from_name(name)
   design = try Design.of(try read_list(pieces, word => read_piece(word)), level.side)
