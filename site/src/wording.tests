@@ -1,4 +1,5 @@
 import ./rules/levels { Level }
+import ./rules/moves { Panel }
 import ./rules/pieces { carry_all, look_alike }
 import ./rules/puzzle { Puzzle }
 import ./rules/review { judge }
@@ -40,4 +41,19 @@ test "the review's sentences name just the moves that give the answer, each for 
 
   // Such answers are rare, and they're the ones in which a slip could go under the wrong kind.
   expect with_both_kinds > 0
+}
+
+test "each panel is called by its own name" {
+  expect Panel.all.map(panel => (panel, move_name(:flip(panel, :left_right)))) == [
+    (:whole, "Flip the sheet left to right"),
+    (:left, "Flip the left half left to right"),
+    (:right, "Flip the right half left to right"),
+    (:top, "Flip the top half left to right"),
+    (:bottom, "Flip the bottom half left to right"),
+    (:top_left, "Flip the top left quarter left to right"),
+    (:top_right, "Flip the top right quarter left to right"),
+    (:bottom_left, "Flip the bottom left quarter left to right"),
+    (:bottom_right, "Flip the bottom right quarter left to right"),
+    (:middle, "Flip the middle left to right"),
+  ]
 }

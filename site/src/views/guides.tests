@@ -55,3 +55,37 @@ test "each move's cut, hinge and arrow are drawn where it happens" {
   expect at_each_move(tab, ".arrow", "transform")
     == ["rotate(90)", "scale(-1 1)", "scale(1)", "scale(1)", "rotate(90)", "scale(1)"]
 }
+
+test "each kind of move has its own arrow, and a turn's goes clockwise until it's mirrored" {
+  // The arc runs from the bottom, by the left and the top, to a head on the right that points down.
+  turn = "M0 28 A28 28 0 1 1 28 2 M15 -8 L28 5 L40 -9"
+  arrows = at_each_move(in_review(), ".arrow", "d")
+  (flip, swap) = (arrows[0], arrows[2])
+  expect arrows == [flip, turn, swap, flip, swap, turn]
+  expect flip.starts_with("M-30 14 C") and swap.starts_with("M-30 -15 H30")
+}
+
+// An attribute of a part of each small picture in the list of moves.
+fn in_each_icon(tab: BrowserTab, part: Str, attribute: Str) -> List<Text> {
+  List.filled_by(six_moves.size, i => {
+    tab.attribute(css(".moves li:nth-child({i + 1}) {part}"), attribute) else ""
+  })
+}
+
+test "the small picture beside each move's name shows its panel, its seam and its arrow" {
+  tab = in_review()
+  whole = "M0 0 H240 V240 H0 Z"
+  expect in_each_icon(tab, ".lifted", "d") == [
+    "M0 0 H120 V240 H0 Z",
+    "M0 120 H120 V240 H0 Z",
+    whole,
+    "M120 0 H240 V240 H120 Z",
+    whole,
+    whole,
+  ]
+  expect in_each_icon(tab, ".seam", "d")
+    == ["M0 120 H120", "", "M120 0 V240", "M180 0 V240", "M0 120 H240", ""]
+  for attribute in ["d", "transform"] {
+    expect in_each_icon(tab, ".arrow", attribute) == at_each_move(tab, ".arrow", attribute)
+  }
+}
