@@ -21,6 +21,13 @@ test "a whole round can be played with the keys, and each works only when it sho
   expect tab.is_visible("Glue on the paper")
 }
 
+test "another puzzle can be dealt before a round begins" {
+  tab = open_puzzle(teapot)
+  expect tab.is_visible("A puzzle from a link.")
+  tab.press("n")
+  expect tab.is_visible("A flip and a quarter turn. Their order matters.")
+}
+
 test "the moves wait while the help is open" {
   tab = open_puzzle(teapot)
   tab.click("Glue on the paper")

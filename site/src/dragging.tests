@@ -29,6 +29,13 @@ test "markers are dragged from the tray, across the board, and off it" {
   expect pieces_in(tab, ".marks") == ["fish on B2, pointing up", "bird on A3, pointing up"]
 }
 
+test "on the larger sheet, a marker is dropped on the cell that's under the pointer" {
+  tab = open_puzzle("mountain.leaf-F5-up.swap-left_right")
+  watch_moves(tab)
+  tab.drag("Pick up the leaf", "E6")
+  expect pieces_in(tab, ".marks") == ["leaf on E6, pointing up"]
+}
+
 test "a drag that comes back to its cell doesn't turn the marker, but a shaky tap does" {
   tab = with_fish_placed()
   start_dragging_fish(tab)

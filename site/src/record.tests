@@ -55,6 +55,7 @@ test "a second look earns no star, and doesn't take one away" {
     mark_the_sailboat(tab, looks_again)
     peel(tab)
     expect standings(tab)[0] == standing
+    expect tab.count(css(".star")) == if standing == "solved" { 0 } else { 1 }
     expect tab.is_visible("That earns a star.") == not looks_again
     tab.click("Try another")
   }
@@ -146,4 +147,6 @@ test "one tab's win is added to another's, and the last mosaic completes the row
   )
   peel(tab)
   expect tab.is_visible("That earns a star. All eight mosaics are unwrapped!")
+  tab.reload()
+  expect tab.texts(css(".desk h2")) == ["The Rooster"]
 }

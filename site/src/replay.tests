@@ -78,6 +78,12 @@ test "an answer that no slip explains is traced back, and no move is blamed" {
   expect caption(tab) == "To land on your marks, they’d have had to start on the dashes."
 }
 
+test "a mirror image of the solution is traced back too" {
+  tab = after_answering(("B4", "up"), ("D3", "left"))
+  expect captions(tab, ["0"]) == ["To land on your marks, they’d have had to start on the dashes."]
+  expect pieces_in(tab, ".ghosts") == ["fish on A3, pointing right", "bird on B1, pointing down"]
+}
+
 test "the replay plays through see-through paper, can be paused, and ends on the review" {
   tab = after_answering(("A1", "up"), ("A3", "right"))
   tab.click("See the replay")

@@ -9,6 +9,34 @@ test "every level deals its own pieces and number of moves" (level: Level, seed:
   expect judge(puzzle, puzzle.solution) == :solved
 }
 
+fn in_words(move: Move) -> Text {
+  part = match move.panel() {
+    :whole => "sheet"
+    :middle => "middle"
+    :left | :right | :top | :bottom => "half"
+    else => "quarter"
+  }
+
+  match move {
+    :flip(_, _) => "flip {part}"
+    :turn(_, _) => "turn {part}"
+    :swap(_) => "swap"
+  }
+}
+
+test "every level deals the moves that its lesson speaks of" (level: Level, seed: Int) {
+  expect level.deal(seed).moves.map(move => in_words(move)).sorted().join(", ") == match level {
+    :sailboat => "flip sheet"
+    :teapot => "flip sheet, turn sheet"
+    :snail => "flip sheet, flip sheet, turn sheet"
+    :lighthouse => "flip sheet, swap, turn sheet"
+    :cat => "flip half, flip sheet, turn sheet"
+    :whale => "flip sheet, swap, turn quarter, turn sheet"
+    :mountain => "flip half, flip sheet, turn middle, turn sheet"
+    :rooster => "flip half, flip quarter, flip sheet, swap, turn quarter, turn sheet"
+  }
+}
+
 test "a level isn't the same puzzle each time" {
   for level in Level.all {
     solutions = Set.of(List.filled_by(20, seed => level.deal(seed).solution))

@@ -104,6 +104,15 @@ test "a piece in the right cell still has to point the right way" {
   expect tab.count(css(".findings li:first-child .danger, .findings li:last-child .success")) == 2
 }
 
+test "when both twins are missed, neither mark is taken for one of them alone" {
+  tab = open_puzzle("whale.fish-A1-up~fish-B1-left.swap-top_bottom")
+  watch_moves(tab)
+  tab.click("C2")
+  tab.click("D4")
+  peel(tab)
+  expect tab.texts(css(".findings small")) == ["You marked C2 and D4.", "You marked C2 and D4."]
+}
+
 test "twins can be marked in either order" {
   tab = open_puzzle("whale.fish-A1-up~fish-B1-left.swap-top_bottom")
   watch_moves(tab)
