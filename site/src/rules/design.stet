@@ -175,6 +175,7 @@ pub proof fn has_one_way_up(design: Design, moves: [Move], spot: Spot) {
   (pieces, side) = (design.pieces, design.side)
   comes_to_a_symmetry(moves, spot, side)
   if net_effect(moves) is some(net) {
+    // The moves do to every piece what one symmetry does, and the design has none.
     prove every piece in pieces {
       net.sends(piece.spot, carried(piece.spot, moves, side), side)
     } by {

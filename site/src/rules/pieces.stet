@@ -43,6 +43,8 @@ pub proof fn can_all_be_undone(spot: Spot, moves: [Move], undoing: [Move], side:
   if moves.size > 0 {
     (later, undoing_later) = (moves[1..], undoing[..moves.size - 1])
     can_all_be_undone(spot, later, undoing_later, side)
+
+    // The first move is undone last, so those two meet and cancel.
     can_be_undone(moves[0], carried(spot, undoing_later, side), side)
     makes_the_first_move_first(carried(spot, undoing, side), moves, side)
   }
