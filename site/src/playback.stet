@@ -57,6 +57,8 @@ pub fn set_pace(chosen: Pace) { @saved_pace.set(chosen) }
 task advance {
   run while @is_playing and not @is_suspended
 
+  // In a short window, the control that set the sheet moving may be far from it.
+  Window.scroll_into_view("bench")
   var last_frame = await Window.next_frame()
   loop {
     now = await Window.next_frame()

@@ -1,5 +1,6 @@
 .bench {
-  --board-width: min(84%, max(19rem, 100dvh - 17.5rem));
+  /* The last limit lets the bench fit a short window, such as a phone's on its side. */
+  --board-width: min(84%, max(19rem, 100dvh - 17.5rem), max(8rem, 100dvh - 9.5rem));
   display: grid;
   justify-items: center;
   align-content: center;
@@ -36,7 +37,7 @@
 
 .caption { position: relative; margin: 0; min-height: 1.6em; text-align: center; font: 1.25rem/1.3 var(--font-heading) }
 
-@media (max-width: 54rem) {
+@media (max-width: 54rem), (max-height: 30rem) {
   .bench { gap: 1.1rem; padding: 2.4rem 0.5rem 0.6rem; border-radius: 0.9rem }
   .caption { min-height: 2.6em; font-size: 1.05rem; align-content: center }
   .down-side { right: calc(100% + 0.6rem) }
