@@ -72,3 +72,23 @@ test "a finger can drag a marker, and its next tap still turns it" {
   tab.tap("B2, fish pointing up")
   expect pieces_in(tab, ".marks") == ["fish on B2, pointing right"]
 }
+
+fn on_a_phone() -> BrowserTab {
+  tab = open_blank_tab()
+  tab.add_touch_screen()
+  tab.resize(390, 700)
+  tab.visit("/?sheet={teapot}")
+  tab
+}
+
+test "a swipe on a marker's name scrolls toward the button below, and leaves the marker be" {
+  tab = on_a_phone()
+  watch_moves(tab)
+  tab.tap("C4")
+  top = tab.bounding_box(css("#board")).y
+  tab.finger_down("Pick up the fish", 100.0, 20.0)
+  tab.finger_move("Pick up the fish", 100.0, -60.0)
+  tab.finger_up()
+  expect pieces_in(tab, ".marks") == ["fish on C4, pointing up"]
+  expect tab.bounding_box(css("#board")).y < top
+}
