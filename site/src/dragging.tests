@@ -92,3 +92,29 @@ test "a swipe on a marker's name scrolls toward the button below, and leaves the
   expect pieces_in(tab, ".marks") == ["fish on C4, pointing up"]
   expect tab.bounding_box(css("#board")).y < top
 }
+
+test "in the tray, a finger only moves a marker if it starts on the piece itself" {
+  set_time_limit(2m)
+  tab = on_a_phone()
+  if each(false, true) { tab.tap("Lay your own") } else { watch_moves(tab) }
+  tab.tap("C4")
+
+  row = css(".tray li:first-child")
+  box = tab.bounding_box(row)
+  piece = tab.bounding_box(css(".tray li:first-child .piece-icon"))
+  beside_piece = piece.x + piece.width - box.x + 4.0
+  for step in 0..6 {
+    x = beside_piece + (box.width - beside_piece) * F64(step) / 6.0
+    for (across, down) in [(0.0, -200.0), (0.0, 60.0), (-50.0, 0.0)] {
+      tab.finger_down(row, x, box.height / 2.0)
+      tab.finger_move(row, x + across, box.height / 2.0 + down)
+      tab.finger_up()
+      expect pieces_in(tab, ".marks") == ["fish on C4, pointing up"]
+    }
+  }
+
+  tab.finger_down(css(".tray li:first-child .piece-icon"), 0.0, 0.0)
+  tab.finger_move("B3", 20.0, 20.0)
+  tab.finger_up()
+  expect pieces_in(tab, ".marks") == ["fish on B3, pointing up"]
+}
