@@ -31,10 +31,13 @@ pub fn is_tap(event: PointerEvent) -> Bool {
 pub fn press(marker: Size?, event: PointerEvent) {
   @ended_in_drop = false
   index = marker else return
-  if event.button != 0 { return }
+  if event.button != 0 or (event.touch and is_beside_piece(event)) { return }
   at = (event.client_x, event.client_y)
   @drag = Drag { marker: index, pointer: event.id, start: at, at }
 }
+
+// A piece fills the square at the start of its button. A finger that's past that means to scroll.
+fn is_beside_piece(event: PointerEvent) -> Bool { event.x > event.height }
 
 pub fn follow(event: PointerEvent) {
   if edit @drag is some(drag) and drag.pointer == event.id {

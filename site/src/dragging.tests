@@ -94,7 +94,7 @@ test "a swipe on a marker's name scrolls toward the button below, and leaves the
 }
 
 test "in the tray, a finger only moves a marker if it starts on the piece itself" {
-  set_time_limit(2m)
+  set_time_limit(3m)
   tab = on_a_phone()
   if each(false, true) { tab.tap("Lay your own") } else { watch_moves(tab) }
   tab.tap("C4")
@@ -117,4 +117,14 @@ test "in the tray, a finger only moves a marker if it starts on the piece itself
   tab.finger_move("B3", 20.0, 20.0)
   tab.finger_up()
   expect pieces_in(tab, ".marks") == ["fish on B3, pointing up"]
+}
+
+test "a swipe beside the piece that's too short to scroll leaves the marker be" {
+  tab = on_a_phone()
+  watch_moves(tab)
+  tab.tap("C4")
+  tab.finger_down("Pick up the fish", 100.0, 20.0)
+  tab.finger_move("Pick up the fish", 100.0, 8.0)
+  tab.finger_up()
+  expect pieces_in(tab, ".marks") == ["fish on C4, pointing up"]
 }

@@ -16,7 +16,12 @@
 .marker small { color: var(--muted-foreground) }
 
 .cells .draggable,
-.marker { cursor: grab; touch-action: none }
+.marker { cursor: grab }
+
+/* A finger drags only the piece. The rest of its row scrolls, since the tray can fill a phone's screen. */
+.cells .draggable,
+.marker :global(.piece-icon) { touch-action: none }
+
 .carried { opacity: 0.3 }
 
 .in-hand { position: fixed; top: -1.25rem; left: -1.25rem; z-index: 1; pointer-events: none }
