@@ -1,4 +1,4 @@
-import test_tabs { BrowserTab, css, open_tab }
+import test_tabs { BrowserTab, css, open_tab, wait }
 import ./playing { answer_teapot, mark, open_puzzle, peel, teapot, watch_moves }
 
 with test_tabs
@@ -66,6 +66,15 @@ test "an answer counts even if the player leaves while the paper is coming off" 
   mark_the_sailboat(tab, false)
   tab.click("Peel off the paper")
   tab.click("2. The Teapot")
+  expect standings(tab) == ["solved at first look", "not solved yet"]
+}
+
+test "an answer counts even if the page is reloaded while the paper is coming off" {
+  tab = open_tab("/")
+  mark_the_sailboat(tab, false)
+  tab.click("Peel off the paper")
+  wait(1s)
+  tab.reload()
   expect standings(tab) == ["solved at first look", "not solved yet"]
 }
 
