@@ -74,8 +74,6 @@ task open_page {
 }
 
 fn begin(chosen: Level, fresh: Puzzle, from: Source) {
-  // An answer still counts if the player doesn't wait for the paper to come off.
-  if @stage == :peeling { keep_score() }
   if from != :linked and link.is_in_address() { router.replace("/") }
 
   study()
@@ -137,6 +135,7 @@ task finish_watching {
 pub fn peel() {
   if not @can_peel { return }
   @stage = :peeling
+  if @source == :dealt and @verdict == :solved { record.add(@level, not @has_looked_again) }
   Window.scroll_into_view("bench")
 }
 
@@ -144,12 +143,7 @@ task lift_paper {
   run while @stage == :peeling
 
   await roll_paper_to(0.0, 1.8)
-  keep_score()
   @stage = :reviewing
-}
-
-fn keep_score() {
-  if @source == :dealt and @verdict == :solved { record.add(@level, not @has_looked_again) }
 }
 
 fn roll_paper_to(goal: F64, seconds: F64) {
