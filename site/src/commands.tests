@@ -1,5 +1,5 @@
 import test_tabs { css, wait }
-import ./playing { icon_turns, open_puzzle, teapot }
+import ./playing { icon_turns, open_puzzle, pieces_in, teapot, watch_moves }
 
 with test_tabs
 
@@ -26,6 +26,16 @@ test "another puzzle can be dealt before a round begins" {
   expect tab.is_visible("A puzzle from a link.")
   tab.press("n")
   expect tab.is_visible("A flip and a quarter turn. Their order matters.")
+}
+
+test "another puzzle isn't dealt during a second look, since the round isn't over" {
+  tab = open_puzzle(teapot)
+  watch_moves(tab)
+  tab.click("C4")
+  tab.click("Look again")
+  tab.press("n")
+  watch_moves(tab)
+  expect pieces_in(tab, ".marks") == ["fish on C4, pointing up"]
 }
 
 test "the moves wait while the help is open" {
