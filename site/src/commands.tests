@@ -1,4 +1,4 @@
-import test_tabs { css, wait }
+import test_tabs { BrowserTab, css, wait }
 import ./playing { icon_turns, open_puzzle, pieces_in, teapot, watch_moves }
 
 with test_tabs
@@ -36,6 +36,33 @@ test "another puzzle isn't dealt during a second look, since the round isn't ove
   tab.press("n")
   watch_moves(tab)
   expect pieces_in(tab, ".marks") == ["fish on C4, pointing up"]
+}
+
+test "from the first mark until the paper is peeled, no shortcut loses the puzzle or the marks" {
+  set_time_limit(2m)
+  key = all[each(0..all.size)].keys
+  tab = open_puzzle(teapot)
+  watch_moves(tab)
+  tab.click("C4")
+
+  // It's pressed while marking, studying again, gluing and watching.
+  press_and_close_help(tab, key)
+  tab.click("Look again")
+  press_and_close_help(tab, key)
+  tab.press("g")
+  press_and_close_help(tab, key)
+  wait(2s)
+  press_and_close_help(tab, key)
+  if tab.is_visible("Go on") { tab.click("Go on") }
+  wait(10s)
+
+  expect pieces_in(tab, ".marks") == ["fish on C4, pointing up"]
+  expect tab.is_visible("A puzzle from a link.")
+}
+
+fn press_and_close_help(tab: BrowserTab, key: Str) {
+  tab.press(key)
+  if tab.is_visible("Got it") { tab.click("Got it") }
 }
 
 test "the moves wait while the help is open" {
