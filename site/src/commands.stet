@@ -22,7 +22,8 @@ pub fn press(event: KeyEvent) {
     (:glue, :studying) => game.glue_paper()
     (:play, :watching | :reviewing) => playback.play_or_pause(game.move_count)
     (:peel, :marking) => game.peel()
-    (:deal, :studying | :reviewing) => game.deal(game.level)
+    (:deal, :studying) if not game.has_looked_again => game.deal(game.level)
+    (:deal, :reviewing) => game.deal(game.level)
     (:help, _) => show_help(true)
     else => {}
   }
