@@ -89,3 +89,9 @@ test "the small picture beside each move's name shows its panel, its seam and it
     expect in_each_icon(tab, ".arrow", attribute) == at_each_move(tab, ".arrow", attribute)
   }
 }
+
+test "on the larger sheet, the small picture of the middle leaves a rim of one tile" {
+  tab = open_puzzle("mountain.leaf-B2-up.turn-middle-clockwise")
+  watch_moves(tab)
+  expect tab.attribute(css(".moves .lifted"), "d") == "M40 40 H200 V200 H40 Z"
+}
