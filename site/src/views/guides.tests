@@ -1,5 +1,7 @@
-import test_tabs { BrowserTab, css }
+import test_tabs { BrowserTab, css, wait }
 import ../playing { open_puzzle, peel, watch_moves }
+import ../rules/grid { Cell }
+import ../rules/levels { Level }
 
 with test_tabs
 
@@ -94,4 +96,22 @@ test "on the larger sheet, the small picture of the middle leaves a rim of one t
   tab = open_puzzle("mountain.leaf-B2-up.turn-middle-clockwise")
   watch_moves(tab)
   expect tab.attribute(css(".moves .lifted"), "d") == "M40 40 H200 V200 H40 Z"
+}
+
+test "on either sheet, every panel's small picture shows the very cut that's made on the board" {
+  level = each(Level.teapot, Level.mountain)
+  panel = Panel.all.filter(it => it != :whole)[each(0..Panel.all.size - 1)]
+  area = panel.area(level.side)
+  corner = Cell { column: area.left, row: area.top }
+  tab = open_puzzle("{level.name}.leaf-{corner.name()}-up.flip-{panel.name}-left_right")
+  tab.set_frame_rate(10)
+  tab.click("Glue on the paper")
+  wait(2s)
+  cut = tab.attribute(css(".guide .cut"), "d")
+  expect tab.attribute(css(".moves .lifted"), "d") == cut
+
+  wait(3s)
+  tab.click("A1")
+  peel(tab)
+  expect tab.attribute(css(".moves .lifted"), "d") == cut
 }
