@@ -64,11 +64,13 @@ pub view Guide(move: Move, progress: F64, travel: F64, side: Side) {
 }
 
 // A small picture of a move: the panel that it lifts, and then its arrow.
-pub view MoveIcon(move: Move) {
+pub view MoveIcon(move: Move, side: Side) {
+  live box = in_units(move.panel().area(side), side)
+
   <svg class="move-icon" viewBox="0 0 520 240" aria-hidden="true">
     <rect width="240" height="240" rx="16"/>
-    <path class="lifted" d={outline(in_units(move.panel().area(4), 4))}/>
-    <path class="seam" d={midline(move, in_units(move.panel().area(4), 4))}/>
+    <path class="lifted" d={outline(@box)}/>
+    <path class="seam" d={midline(move, @box)}/>
     <g transform="translate(410 120) scale(2.5)">
       <path class="arrow" d={arrow(move)} transform={arrow_transform(move)}/>
     </g>

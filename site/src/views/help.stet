@@ -43,7 +43,7 @@ view Example(move: Move, kind: Kind, children: view()) {
   <li>
     <div class="example">
       <PieceIcon kind={kind} facing={before.facing}/>
-      <MoveIcon move={move}/>
+      <MoveIcon move={move} side={4}/>
       <PieceIcon kind={kind} facing={move.carry(before, 4).facing}/>
     </div>
     <span>children()</span>

@@ -12,7 +12,7 @@ pub view MovesSoFar() {
     for i, move in game.puzzle.moves key i {
       <li class.current={game.stage == :watching and i + 1 == playback.moves_begun}>
         if i < playback.moves_begun {
-          <MoveIcon move={move}/>
+          <MoveIcon move={move} side={game.level.side}/>
           {move_name(move)}
         } else {
           <span class="muted">"Still to come"</span>
@@ -27,7 +27,7 @@ pub view MovesToReplay() {
     for i, move in game.puzzle.moves key i {
       <li class.current={replay.is_rewound and i + 1 == playback.moves_begun}>
         <button class="plain" data-tip="Replay move {i + 1}" on.click={replay.play_move(i)}>
-          <MoveIcon move={move}/>
+          <MoveIcon move={move} side={game.level.side}/>
           <span class="name">{move_name(move)}</span>
           if replay.slip_at(i) is some(slip) {
             <span class="badge warning">
