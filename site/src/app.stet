@@ -3,6 +3,7 @@ import widgets/toasts
 import widgets/tooltips
 import ./commands
 import ./game
+import ./link { BrowserCopier, Copier }
 import ./record
 import ./rules/levels { Level }
 import ./views/bench { Bench }
@@ -10,6 +11,8 @@ import ./views/desk { Desk }
 import ./views/gallery { Gallery }
 import ./views/help { Help }
 import ./views/markers { CarriedMarker }
+
+with Copier = BrowserCopier {}
 
 // Only a right answer to a dealt puzzle goes in the record, and only a first look earns a star.
 claim before record.add(level, is_first_look) {

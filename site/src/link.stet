@@ -6,6 +6,19 @@ import ./rules/levels { Level }
 import ./rules/puzzle { Puzzle }
 import ./rules/spelling { read_puzzle, spell }
 
+// A test can't make the browser's clipboard refuse, so the page reaches it through this.
+pub port Copier {
+  write(text: Str) within forever -> copied | refused
+}
+
+pub data BrowserCopier {}
+
+pub BrowserCopier is Copier {
+  fn write(self, text: Str) -> Copier.write {
+    if await Clipboard.write(text) { :copied } else { :refused }
+  }
+}
+
 pub fn is_in_address() -> Bool { router.query("sheet") is not none }
 
 pub fn from_address() -> (Level, Puzzle)? { read_puzzle(try router.query("sheet")) }
@@ -14,7 +27,7 @@ pub action share(level: Level, puzzle: Puzzle) {
   skip if running
 
   address = "{window.location.origin}{window.location.pathname}?sheet={spell(level, puzzle)}"
-  if await Clipboard.write(address) {
+  if await Copier.write(address) == :copied {
     toasts.show("Copied. Whoever opens it gets this very puzzle.", kind: :success)
   } else {
     toasts.show(
