@@ -1,5 +1,5 @@
 import test_tabs { css, open_tab }
-import ./playing { icon_turns, open_puzzle, teapot }
+import ./playing { icon_turns, open_puzzle, teapot, watch_moves }
 
 with test_tabs
 
@@ -29,6 +29,24 @@ test "a copied link gives a friend the same puzzle" {
   friend = open_tab("/?{query else ""}", browser: "friend")
   expect friend.count(css(".starts li")) == 4
   expect friend.texts(css(".starts li")) == tab.texts(css(".starts li"))
+}
+
+type RefusingCopier {}
+
+RefusingCopier is Copier {
+  fn write(self, _text: Str) -> Copier.write { :refused }
+}
+
+test "a link that the browser won't copy is handed to the keyboard, and gone once the paper is on"
+    with Copier = RefusingCopier {} {
+  tab = open_puzzle(teapot)
+  tab.press_in("Copy a link", "enter")
+  expect tab.has_text(css("body"), "This browser wouldn’t copy it.")
+  expect tab.count(css("input:focus, textarea:focus")) == 1
+  expect tab.value(css(":focus")) == "https://page.test/?sheet={teapot}"
+  tab.press("escape")
+  watch_moves(tab)
+  expect not tab.has_text(css("body"), "This browser wouldn’t copy it.")
 }
 
 test "a link to a symmetric design is refused, and the page still plays" {
