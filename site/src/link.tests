@@ -1,4 +1,4 @@
-import test_tabs { css, open_tab }
+import test_tabs { css, open_tab, wait }
 import ./playing { icon_turns, open_puzzle, teapot, watch_moves }
 
 with test_tabs
@@ -47,6 +47,20 @@ test "a link that the browser won't copy is handed to the keyboard, and gone onc
   tab.press("escape")
   watch_moves(tab)
   expect not tab.has_text(css("body"), "This browser wouldn’t copy it.")
+}
+
+test "nothing that's pressed while studying leaves a piece's name in sight under the paper"
+    with Copier = RefusingCopier {} {
+  tab = open_tab("/")
+  tab.set_frame_rate(10)
+  expect tab.screen().contains("fish")
+  controls = tab.texts(css(".desk button")) + ["How to play"]
+  tab.click(controls[each(0..controls.size)])
+  tab.press("escape")
+  if tab.is_visible("Cancel") { tab.click("Cancel") }
+  tab.press("g")
+  wait(2s)
+  expect tab.count(css(".guide")) == 1 and not tab.screen().contains("fish")
 }
 
 test "a link to a symmetric design is refused, and the page still plays" {
