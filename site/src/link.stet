@@ -23,17 +23,10 @@ pub fn is_in_address() -> Bool { router.query("sheet") is not none }
 
 pub fn from_address() -> (Level, Puzzle)? { read_puzzle(try router.query("sheet")) }
 
-pub action share(level: Level, puzzle: Puzzle) {
-  skip if running
-
+// Returns the link if the browser wouldn't copy it.
+pub fn share(level: Level, puzzle: Puzzle) -> Text? {
   address = "{window.location.origin}{window.location.pathname}?sheet={spell(level, puzzle)}"
-  if await Copier.write(address) == :copied {
-    toasts.show("Copied. Whoever opens it gets this very puzzle.", kind: :success)
-  } else {
-    toasts.show(
-      "This browser wouldn’t copy it. Here’s the link: {address}",
-      kind: :warning,
-      duration: 0s,
-    )
-  }
+  if await Copier.write(address) != :copied { return address }
+  toasts.show("Copied. Whoever opens it gets this very puzzle.", kind: :success)
+  none
 }

@@ -25,6 +25,7 @@ test "a copied link gives a friend the same puzzle" {
   tab = open_tab("/")
   tab.click("8. The Rooster")
   tab.click("Copy a link")
+  expect tab.is_visible("Copied. Whoever opens it gets this very puzzle.")
   (_, query) = (tab.copied() else "").cut('?')
   friend = open_tab("/?{query else ""}", browser: "friend")
   expect friend.count(css(".starts li")) == 4

@@ -1,5 +1,6 @@
 // The words and controls beside the bench, which change with the stage of the round.
 import icons { Icon }
+import widgets/dialog
 import ../game { Stage }
 import ../link
 import ../playback
@@ -121,9 +122,21 @@ view Mark() {
   </div>
 }
 
+// A link spells out the design, so one that's shown has to go when this button does.
 view ShareButton() {
-  <button class="ghost small" on.click={link.share(game.level, game.puzzle)}>
+  var uncopied: Text? = none
+
+  <button class="ghost small" on.click={@uncopied = await link.share(game.level, game.puzzle)}>
     <Icon name={icons.link}/>
     "Copy a link"
   </button>
+  if @uncopied is some(address) {
+    <dialog.Dialog class="flow" aria-label="Copy a link" on.close={@uncopied = none}>
+      <label>
+        "This browser wouldn’t copy it. Here’s the link:"
+        <textarea readonly autofocus rows="5" value={address}></textarea>
+      </label>
+      <button class="primary" on.click={@uncopied = none}>"Done"</button>
+    </dialog.Dialog>
+  }
 }
