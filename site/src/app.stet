@@ -4,6 +4,7 @@ import widgets/tooltips
 import ./commands
 import ./game
 import ./link { BrowserCopier, Copier }
+import ./playback
 import ./record
 import ./rules/levels { Level }
 import ./views/bench { Bench }
@@ -14,17 +15,27 @@ import ./views/markers { CarriedMarker }
 
 with Copier = BrowserCopier {}
 
-// Only a right answer to a dealt puzzle goes in the record, and only a first look earns a star.
+// Only a right answer to a dealt puzzle goes in the record, once it's been handed in. Only a first
+// look earns a star.
 claim before record.add(level, is_first_look) {
   game.source == :dealt
+    and game.stage == :peeling
     and game.verdict == :solved
     and level == game.level
     and is_first_look != game.has_looked_again
 }
 
-// A round only counts as dealt if its puzzle is fresh from the dealer.
-claim before game.begin(_, fresh, source) {
-  if source == :dealt { Level.deal returned fresh }
+// There's no other way into the record, since nothing else is saved but the pace.
+claim never uses Storage except [Storage.get, record.add, playback.set_pace]
+
+// A round only counts as dealt if its puzzle is fresh from the dealer: for that very mosaic, and
+// from a seed that was drawn at random.
+claim before game.begin(level, fresh, source) {
+  if source == :dealt {
+    any Level.deal(dealt, seed) returned puzzle {
+      dealt == level and puzzle == fresh and Random.below returned seed
+    }
+  }
 }
 
 view Page() {

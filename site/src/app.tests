@@ -10,6 +10,21 @@ test "choosing a mosaic lays out its tiles and pieces" {
   expect tab.count(css(".tile")) == 36 and tab.count(css(".piece")) == 4
 }
 
+test "a mosaic deals another puzzle each time that it's chosen, and on each visit" {
+  tab = open_tab("/")
+  var designs = Set<List<Text>>()
+  for _ in 0..2 {
+    for _ in 0..2 {
+      tab.click("8. The Rooster")
+      designs.add(tab.texts(css(".starts li")))
+    }
+
+    tab.reload()
+  }
+
+  expect designs.size == 4
+}
+
 test "the paper hides every piece, and the moves are named one at a time" {
   tab = open_tab("/")
   tab.click("2. The Teapot")

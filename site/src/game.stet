@@ -45,7 +45,8 @@ tested claim if @stage is :peeling | :reviewing {
   @answer.map(piece => piece.kind) == @puzzle.solution.map(piece => piece.kind)
 }
 
-// A win is in the record from the moment that it's handed in, so there's no way to leave without it.
+// A win is in the record from the moment that it's handed in, so there's no way to leave without
+// it.
 tested claim if @stage is :peeling | :reviewing and @source == :dealt and @verdict == :solved {
   record.standing(@level) == :starred or (@has_looked_again and record.standing(@level) == :solved)
 }
