@@ -31,13 +31,18 @@ pub fn is_tap(event: PointerEvent) -> Bool {
 pub fn press(marker: Size?, event: PointerEvent) {
   @ended_in_drop = false
   index = marker else return
-  if event.button != 0 or (event.touch and is_beside_piece(event)) { return }
+  if not starts_drag(event) { return }
   at = (event.client_x, event.client_y)
   @drag = Drag { marker: index, pointer: event.id, start: at, at }
 }
 
 // A piece fills the square at the start of its button. A finger that's past that means to scroll.
-fn is_beside_piece(event: PointerEvent) -> Bool { event.x > event.height }
+fn starts_drag(event: PointerEvent) -> Bool {
+  event.button == 0 and not (event.touch and event.x > event.height)
+}
+
+// A test's browser can only drag with the main button.
+expect [0, 1, 2].map(button => starts_drag(PointerEvent { button })) == [true, false, false]
 
 pub fn follow(event: PointerEvent) {
   if edit @drag is some(drag) and drag.pointer == event.id {

@@ -1,5 +1,7 @@
 import test_tabs { BrowserTab, css, wait }
 import ./playing { answer_cat_with_two_slips, answer_teapot, open_puzzle, pieces_in, teapot }
+import ./rules/pieces { carry_all }
+import ./rules/spelling { read_puzzle }
 
 with test_tabs
 
@@ -50,6 +52,26 @@ test "of two slips, the ghosts make the one whose move was chosen" {
   expect pieces_in(tab, ".ghosts") == flipped
   wait(10s)
   expect pieces_in(tab, ".ghosts") == ["fish on B1, pointing down", "bird on D2, pointing left"]
+}
+
+test "the move that was chosen in one review isn't still chosen in the next" {
+  tab = after_answering(("B1", "down"), ("D2", "left"))
+  tab.click(css(".moves li:last-child button"))
+  tab.click("Try another")
+  tab.click("Copy a link")
+  copied = tab.copied() else panic("no link was copied")
+  (_, puzzle) = read_puzzle(copied.cut('=').1 else "") else panic("the link can't be read")
+
+  // On any teapot, making either move the other way gives the same answer.
+  slipped = [puzzle.moves[0].other_way(), puzzle.moves[1]]
+  spots = carry_all(puzzle.design.pieces, slipped, 4).map(piece => piece.spot)
+  answer_teapot(
+    tab,
+    (spots[0].cell.name(), spots[0].facing.name),
+    (spots[1].cell.name(), spots[1].facing.name),
+  )
+  expect tab.texts(css(".badge")) == ["other way?", "other way?"]
+  expect captions(tab, ["0.5"]) == ["Move 1: your picture may have gone the other way."]
 }
 
 test "the caption tells of the slip that the ghosts are making, and only at its move" {
