@@ -61,6 +61,30 @@ test "a second look earns no star, and doesn't take one away" {
   }
 }
 
+fn a_second_into_peeling_a_win() -> BrowserTab {
+  tab = open_tab("/")
+  mark_the_sailboat(tab, false)
+  tab.click("Peel off the paper")
+  wait(1s)
+  expect tab.is_visible("Off comes the paper…")
+  tab
+}
+
+test "the row of mosaics shows a win once the paper is off, or the player has left the round" {
+  tab = a_second_into_peeling_a_win()
+  expect tab.count(css(".wrapping")) == 8 and tab.count(css(".star")) == 0
+  expect standings(tab)[0] == "not solved yet"
+
+  match each("stays", "reloads", "leaves") {
+    "stays" => wait(1s)
+    "reloads" => tab.reload()
+    else => tab.click("2. The Teapot")
+  }
+
+  expect tab.count(css(".wrapping")) == 7 and tab.count(css(".star")) == 1
+  expect standings(tab) == ["solved at first look", "not solved yet"]
+}
+
 test "an answer counts even if the player leaves while the paper is coming off" {
   tab = open_tab("/")
   mark_the_sailboat(tab, false)
