@@ -85,6 +85,53 @@ test "the row of mosaics shows a win once the paper is off, or the player has le
   expect standings(tab) == ["solved at first look", "not solved yet"]
 }
 
+// How each small picture is described, and how many stars and wrappings there are.
+fn row_of_mosaics(tab: BrowserTab) -> List<Text> {
+  var found = [".star", ".wrapping"].map(part => "{tab.count(css(part))} of {part}")
+  for number in 1..=8 {
+    for name in ["aria-description", "data-tip"] {
+      found.push(tab.attribute(css(".gallery > :nth-child({number})"), name) else "")
+    }
+  }
+
+  found
+}
+
+// The page's words, and how many elements it has around the board.
+fn surroundings(tab: BrowserTab) -> (List<Text>, Int) {
+  (tab.texts(css(".page")), tab.count(css(".page *")) - tab.count(css("#board *")))
+}
+
+test "until the paper is off, nothing around the board tells a right answer from a wrong one" {
+  set_time_limit(2m)
+  earlier = each(
+    `{}`,
+    `{"solved":["sailboat"]}`,
+    `{"solved":["sailboat","cat"],"starred":["sailboat","cat"]}`,
+    `{"solved":["teapot","snail","lighthouse","cat","whale","mountain","rooster"]}`,
+  )
+
+  looks_again = each(false, true)
+  (right, wrong) = (open_tab("/"), open_tab("/", browser: "other"))
+  for tab in [right, wrong] {
+    tab.store(:local, "record", earlier)
+    mark_the_sailboat(tab, looks_again)
+  }
+
+  wrong.click(css(".cell.draggable"))
+  row = row_of_mosaics(right)
+  for tab in [right, wrong] { tab.click("Peel off the paper") }
+  for _ in 0..18 {
+    expect right.is_visible("Off comes the paper…") and surroundings(right) == surroundings(wrong)
+    expect row_of_mosaics(right) == row and row_of_mosaics(wrong) == row
+    wait(100ms)
+  }
+
+  wait(300ms)
+  expect right.is_visible("Every piece in its place") and standings(right)[0] != "not solved yet"
+  expect wrong.count(css(".verdict:not(.solved)")) == 1 and row_of_mosaics(wrong) == row
+}
+
 test "an answer counts even if the player leaves while the paper is coming off" {
   tab = open_tab("/")
   mark_the_sailboat(tab, false)
