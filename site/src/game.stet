@@ -4,7 +4,7 @@ import widgets/toasts
 import ./link
 import ./marking
 import ./playback
-import ./record
+import ./record { Standing }
 import ./rules/design { Design }
 import ./rules/levels { Level }
 import ./rules/puzzle { Puzzle }
@@ -20,6 +20,7 @@ pub var puzzle = Level.sailboat.deal(new_seed())
 pub var source = Source.dealt
 pub var stage = Stage.studying
 pub var has_looked_again = false
+var standing_before_peeling = Standing.unsolved
 
 // How much of the mosaic the paper covers, from 0 to 1.
 pub var cover = 0.0
@@ -136,8 +137,15 @@ task finish_watching {
 pub fn peel() {
   if not @can_peel { return }
   @stage = :peeling
+  @standing_before_peeling = record.standing(@level)
   if @source == :dealt and @verdict == :solved { record.add(@level, not @has_looked_again) }
   Window.scroll_into_view("bench")
+}
+
+// A win is saved at the press, but showing it before the paper is off would spoil the peeling.
+pub fn shown_standing(mosaic: Level) -> Standing {
+  if @stage == :peeling and mosaic == @level { return @standing_before_peeling }
+  record.standing(mosaic)
 }
 
 task lift_paper {

@@ -3,14 +3,13 @@ import icons { Icon }
 import ../art/pictures { stones_across }
 import ../art/stones { thumbnail_patches }
 import ../game
-import ../record
 import ../rules/levels { Level }
 import ./tiles { Patches }
 
 pub view Gallery() {
   <nav class="gallery" aria-label="Mosaics">
     for level in Level.all {
-      standing = record.standing(level)
+      standing = game.shown_standing(level)
       <button
         class="plain"
         aria-label="{level.number()}. {level.title}"
