@@ -1,4 +1,5 @@
 import icons { Icon }
+import widgets/dialog
 import widgets/toasts
 import widgets/tooltips
 import ./commands
@@ -38,6 +39,9 @@ claim before game.begin(level, fresh, source) {
   }
 }
 
+// No mosaic is dealt over a round that's under way, unless the player has agreed to leave it.
+claim before game.deal(_) { dialog.confirm returned true or not game.is_under_way }
+
 view Page() {
   <div class="page" on.keydown={commands.press(event)}>
     <header class="masthead">
@@ -57,6 +61,7 @@ view Page() {
       <Desk/>
     </main>
     if commands.shows_help { <Help/> }
+    <dialog.ConfirmDialog/>
     <CarriedMarker/>
     <toasts.ToastList/>
     <tooltips.Tooltips/>

@@ -75,6 +75,7 @@ test "choosing another mosaic stops the moves, whenever it's done" {
     tab.click("Glue on the paper")
     wait(delay)
     tab.click("1. The Sailboat")
+    tab.click("Leave")
     wait(10s)
     expect tab.count(css(".piece")) == 1 and tab.count(css(".paper, .guide")) == 0
   }

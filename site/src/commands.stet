@@ -1,6 +1,7 @@
 // The keyboard shortcuts, and the help that lists them.
 import widgets/shortcuts { Command }
 import ./game
+import ./leaving
 import ./playback
 
 pub type Action = glue | play | peel | deal | help
@@ -17,13 +18,15 @@ var listener = shortcuts.Listener()
 pub var shows_help = false
 
 pub fn press(event: KeyEvent) {
+  // A dialog keeps its keys to itself, but not one that's pressed while nothing has the focus.
+  if leaving.is_asking { return }
   action = @listener.press(event, all) else return
   match (action, game.stage) {
     (:glue, :studying) => game.glue_paper()
     (:play, :watching | :reviewing) => playback.play_or_pause(game.move_count)
     (:peel, :marking) => game.peel()
-    (:deal, :studying) if not game.has_looked_again => game.deal(game.level)
-    (:deal, :reviewing) => game.deal(game.level)
+    (:deal, :studying) if not game.has_looked_again => leaving.choose(game.level)
+    (:deal, :reviewing) => leaving.choose(game.level)
     (:help, _) => show_help(true)
     else => {}
   }

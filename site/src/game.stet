@@ -1,6 +1,7 @@
 // The round that's being played, and the stages that it goes through.
 import router
 import widgets/toasts
+import ./leaving
 import ./link
 import ./marking
 import ./playback
@@ -32,6 +33,13 @@ pub live move_under_way = if playback.is_mid_move {
   @puzzle.moves.get(playback.moves_made)
 } else {
   none
+}
+
+// From the first gluing until the peeling, a second look included.
+pub live is_under_way = match @stage {
+  :gluing | :watching | :marking => true
+  :studying => @has_looked_again
+  :designing | :peeling | :reviewing => false
 }
 
 pub live answer = marking.draft.pieces()
@@ -72,7 +80,7 @@ task open_page {
     toasts.show("That link isn’t a fair puzzle, so here’s a fresh one.", kind: :warning)
   }
 
-  deal(record.first_unsolved() else :rooster)
+  leaving.choose(record.first_unsolved() else :rooster)
 }
 
 fn begin(chosen: Level, fresh: Puzzle, from: Source) {
@@ -120,7 +128,7 @@ pub fn glue_paper() {
 }
 
 task lay_paper {
-  run while @stage == :gluing
+  run while @stage == :gluing and not leaving.is_asking
 
   await roll_paper_to(1.0, 1.0)
   playback.play_to(@move_count)

@@ -56,6 +56,7 @@ test "marks don't carry over to another mosaic, even after another look" {
   tab.click("C4")
   tab.click("Look again")
   tab.click("5. The Cat")
+  tab.click("Leave")
   watch_moves(tab)
   expect tab.texts(css(".tray small")) == ["not placed", "not placed", "not placed"]
 }

@@ -214,7 +214,19 @@ test "right marks earn nothing until the paper is peeled" {
   tab = open_tab("/")
   mark_the_sailboat(tab, false)
   tab.click("2. The Teapot")
+  tab.click("Leave")
   expect standings(tab) == ["not solved yet", "not solved yet"]
+}
+
+test "a mosaic that's dealt by leaving a linked round's second look can earn a star" {
+  tab = open_puzzle(teapot)
+  watch_moves(tab)
+  tab.click("Look again")
+  tab.click("1. The Sailboat")
+  tab.click("Leave")
+  mark_the_sailboat(tab, false)
+  peel(tab)
+  expect standings(tab) == ["solved at first look", "not solved yet"]
 }
 
 test "one tab's win is added to another's, and the last mosaic completes the row" {

@@ -1,6 +1,7 @@
 // What the desk shows once the paper is off.
 import icons { Icon }
 import ../game
+import ../leaving
 import ../record
 import ../replay
 import ../rules/pieces { Piece }
@@ -52,8 +53,8 @@ view Onward() {
     if game.verdict != :solved {
       <button class="primary big" on.click={replay.play_all()}>"See the replay"</button>
     } else if game.level.next() is some(next) {
-      <button class="primary big" on.click={game.deal(next)}>"Next mosaic"</button>
+      <button class="primary big" on.click={leaving.choose(next)}>"Next mosaic"</button>
     }
-    <button class="big" on.click={game.deal(game.level)}>"Try another"</button>
+    <button class="big" on.click={leaving.choose(game.level)}>"Try another"</button>
   </div>
 }

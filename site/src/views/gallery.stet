@@ -3,6 +3,7 @@ import icons { Icon }
 import ../art/pictures { stones_across }
 import ../art/stones { thumbnail_patches }
 import ../game
+import ../leaving
 import ../rules/levels { Level }
 import ./tiles { Patches }
 
@@ -16,7 +17,7 @@ pub view Gallery() {
         aria-description={standing.label}
         data-tip="{level.title}, {standing.label}"
         aria-current={if level == game.level { "true" } else { "false" }}
-        on.click={game.deal(level)}
+        on.click={leaving.choose(level)}
       >
         <svg class="picture" viewBox="0 0 {stones_across} {stones_across}" aria-hidden="true">
           <Patches patches={thumbnail_patches(level)}/>
