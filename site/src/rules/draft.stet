@@ -32,6 +32,37 @@ pub fn Draft.new(kinds: [Kind], side: Side) -> Draft {
   Draft { side, markers: kinds.map(kind => Marker { kind }), held: 0 }
 }
 
+// Sets the markers out as they were left, if a tray of these kinds could have laid them.
+pub fn Draft.restore(markers: [Marker], kinds: [Kind], side: Side) -> Draft? {
+  claim (result is not none) == could_be_laid(markers, kinds, side)
+  claim if result is some(draft) { draft.markers == markers and draft.side == side }
+
+  if markers.map(marker => marker.kind) != kinds { return none }
+  for i, marker in markers {
+    cell = marker.cell else continue
+    if not cell.is_on(side) or markers[..i].any(other => other.cell == some(cell)) { return none }
+  }
+
+  Draft { side, markers, held: markers.find_where(marker => marker.cell is none) else 0 }
+}
+
+spec fn could_be_laid(markers: [Marker], kinds: [Kind], side: Side) -> Bool {
+  markers.map(marker => marker.kind) == kinds
+    and (every marker in markers {
+      if marker.cell is some(cell) { cell.is_on(side) }
+    })
+    and (every i, a in markers {
+      every j, b in markers { i == j or a.cell is none or a.cell != b.cell }
+    })
+}
+
+// Whatever the player has laid, even if it's symmetric, comes back just as it was.
+pub proof fn loses_no_design(laid: Draft) {
+  claim Draft.restore(laid.markers, laid.markers.map(marker => marker.kind), laid.side)
+      is some(restored)
+    and restored.markers == laid.markers
+}
+
 // What's judged, or made into a design: a piece for each marker that's on the board, and no other.
 pub fn Draft.pieces(self) -> List<Piece> {
   claim every piece: Piece { result.has(piece) == @markers.has(marker_for(piece)) }

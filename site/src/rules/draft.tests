@@ -35,3 +35,25 @@ test "a lifted marker keeps its direction, and is the next to go down" {
   draft.tap(cell("D4"))
   expect draft.pieces() == [piece(:fish, "D4", :right), piece(:bird, "B1", :up)]
 }
+
+test "a restored draft goes on with the first marker that's still in the tray" {
+  var draft =
+    Draft.restore(after_taps(["B2", "B2"]).markers, [:fish, :bird], 4) else panic("it was refused")
+  draft.tap(cell("C3"))
+  expect draft.pieces() == [piece(:fish, "B2", :right), piece(:bird, "C3", :up)]
+}
+
+fn can_restore(laid: [(Kind, Str)], side: Side) -> Bool {
+  markers = laid.map(((kind, name)) => Marker { kind, cell: cell(name) })
+  Draft.restore(markers, [:fish, :bird], side) is not none
+}
+
+test can_restore {
+  [(:fish, "A1"), (:bird, "D4")], 4 => true
+  [(:fish, "A1"), (:bird, "F6")], 6 => true
+  [(:fish, "A1"), (:bird, "E4")], 4 => false
+  [(:fish, "A1"), (:bird, "A1")], 4 => false
+  [(:fish, "A1"), (:fish, "B1")], 4 => false
+  [(:fish, "A1"), (:bird, "B1"), (:bird, "C1")], 4 => false
+  [], 4                             => false
+}
