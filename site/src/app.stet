@@ -3,8 +3,10 @@ import widgets/dialog
 import widgets/toasts
 import widgets/tooltips
 import ./commands
+import ./designs
 import ./game
 import ./link { BrowserCopier, Copier }
+import ./marking
 import ./playback
 import ./record
 import ./rules/levels { Level }
@@ -26,8 +28,11 @@ claim before record.add(level, is_first_look) {
     and is_first_look != game.has_looked_again
 }
 
-// There's no other way into the record, since nothing else is saved but the pace.
-claim never uses Storage except [Storage.get, record.add, playback.set_pace]
+// There's no other way into the record, since nothing else is saved but the pace and the designs.
+claim never uses Storage except [Storage.get, record.add, playback.set_pace, designs.keep]
+
+// A kept design is only ever replaced by what's on the board in the workshop.
+claim before designs.keep(draft) { game.stage == :designing and draft == marking.draft }
 
 // A round only counts as dealt if its puzzle is fresh from the dealer: for that very mosaic, and
 // from a seed that was drawn at random.

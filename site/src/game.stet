@@ -99,7 +99,7 @@ fn clear_marks() {
 }
 
 pub fn start_designing() {
-  marking.start([:fish, :fish, :bird, :bird, :leaf, :bee], @level.side)
+  marking.open_design(@level.side)
   @stage = :designing
   Window.focus("cell-A1")
 }

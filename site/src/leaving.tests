@@ -66,7 +66,7 @@ fn play_until(goal: Point) -> BrowserTab {
       :studying => {}
       :designing => tab.click("Lay your own")
       :gluing => {
-        tab.click("Cancel")
+        tab.click("Back")
         tab.click("Glue on the paper")
         wait(500ms)
       }

@@ -58,7 +58,7 @@ test "nothing that's pressed while studying leaves a piece's name in sight under
   controls = tab.texts(css(".desk button")) + ["How to play"]
   tab.click(controls[each(0..controls.size)])
   tab.press("escape")
-  if tab.is_visible("Cancel") { tab.click("Cancel") }
+  if tab.is_visible("Back") { tab.click("Back") }
   tab.press("g")
   wait(2s)
   expect tab.count(css(".guide")) == 1 and not tab.screen().contains("fish")

@@ -188,6 +188,16 @@ test "a puzzle of the player's own earns nothing, but the next one that's dealt 
   expect standings(tab)[0] == "solved at first look"
 }
 
+test "a kept design earns nothing when it's played on a later visit" {
+  tab = with_own_design()
+  tab.reload()
+  tab.click("Lay your own")
+  tab.click("Use this design")
+  mark_the_sailboat(tab, false)
+  peel(tab)
+  expect tab.is_visible("Every piece in its place") and tab.stored(:local, "record") is none
+}
+
 test "leaving for a dealt puzzle while the paper is coming off doesn't make the last one count" {
   for tab in [with_own_design(), open_puzzle("sailboat.fish-B1-up.flip-whole-left_right")] {
     mark_the_sailboat(tab, false)
@@ -197,13 +207,13 @@ test "leaving for a dealt puzzle while the paper is coming off doesn't make the 
   }
 }
 
-test "a visit to the workshop that's canceled doesn't change whether a puzzle counts" {
+test "going to the workshop and back doesn't change whether a puzzle counts" {
   for (tab, standing) in [
     (with_own_design(), "not solved yet"),
     (open_tab("/"), "solved at first look"),
   ] {
     tab.click("Lay your own")
-    tab.click("Cancel")
+    tab.click("Back")
     mark_the_sailboat(tab, false)
     peel(tab)
     expect standings(tab)[0] == standing

@@ -26,22 +26,21 @@ test "a symmetric design is rejected, with its axis, until the symmetry is broke
 test "each symmetry of a pair of twins is named, and drawn where it lies" {
   // The first fish is on B1, pointing left. In a drawing, -1 -1 is the board's top left corner.
   ring = "M0 -0.2 A0.2 0.2 0 0 1 0 0.2 A0.2 0.2 0 0 1 0 -0.2"
-  for (twin, name, axis) in [
+  (twin, name, axis) = each(
     (("C1", "right"), "flipped left to right", "M0 -1.04 V1.04"),
     (("B4", "left"), "flipped top to bottom", "M-1.04 0 H1.04"),
     (("A2", "up"), "flipped over the diagonal from the top left", "M-1.03 -1.03 L1.03 1.03"),
     (("D3", "down"), "flipped over the diagonal from the bottom left", "M-1.03 1.03 L1.03 -1.03"),
     (("C4", "right"), "given half a turn", ring),
-  ] {
-    tab = in_workshop(teapot)
-    mark(tab, "fish", ("B1", "left"))
-    mark(tab, "fish 2", twin)
-    expect tab.texts(css(".caption")) == ["Rejected. The pieces look the same when {name}."]
-    expect tab.attribute(css(".axis path:first-child"), "d") == axis
-    expect tab.attribute(css(".axis path:last-child"), "d") == axis
-    expect tab.is_disabled("Use this design")
-    tab.close()
-  }
+  )
+
+  tab = in_workshop(teapot)
+  mark(tab, "fish", ("B1", "left"))
+  mark(tab, "fish 2", twin)
+  expect tab.texts(css(".caption")) == ["Rejected. The pieces look the same when {name}."]
+  expect tab.attribute(css(".axis path:first-child"), "d") == axis
+  expect tab.attribute(css(".axis path:last-child"), "d") == axis
+  expect tab.is_disabled("Use this design")
 }
 
 test "a design is judged on its own mosaic's sheet" {
@@ -65,10 +64,10 @@ test "the player's design is the one that's played, with only the pieces that we
   expect tab.texts(css(".tray small")) == ["not placed"] and tab.count(css(".moves li")) == 2
 }
 
-test "canceling brings back the puzzle, with none of the workshop's markers" {
+test "going back brings back the puzzle, with none of the workshop's markers" {
   tab = in_workshop(teapot)
   tab.click("A1")
-  tab.click("Cancel")
+  tab.click("Back")
   expect pieces_in(tab, ".real") == ["fish on A2, pointing right", "bird on B4, pointing up"]
   watch_moves(tab)
   expect tab.texts(css(".tray small")) == ["not placed", "not placed"]

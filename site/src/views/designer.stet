@@ -18,7 +18,7 @@ pub view Designer() {
     >
       "Use this design"
     </button>
-    <button class="big" on.click={game.stop_designing()}>"Cancel"</button>
+    <button class="big" on.click={game.stop_designing()}>"Back"</button>
   </div>
 }
 
