@@ -19,8 +19,10 @@ fn key_for(side: Side) -> Text { "{key_prefix}{side}" }
 // A design that the browser wouldn't save still lasts until the page is closed.
 var unsaved = Map<Side, Draft>()
 
+pub fn blank(side: Side) -> Draft { Draft(tray, side) }
+
 // What's saved may have been edited by hand. If it couldn't have been laid, the board is empty.
-pub fn kept(side: Side) -> Draft { @unsaved.get(side) else (saved(side) else Draft(tray, side)) }
+pub fn kept(side: Side) -> Draft { @unsaved.get(side) else (saved(side) else blank(side)) }
 
 fn saved(side: Side) -> Draft? {
   found = try json.try_decode<Saved>(try Storage.get(:local, key_for(side)))

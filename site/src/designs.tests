@@ -59,6 +59,23 @@ test "neither the other size's design, a round's markers, a deal nor a link chan
   expect pieces_in(tab, ".marks") == ["leaf on F6, pointing up"]
 }
 
+test "clearing the board empties the kept design of that size alone" {
+  tab = with_fish_and_bee()
+  lay_your_own(tab, "7. The Mountain")
+  expect tab.is_disabled("Clear the board")
+  lay(tab, "leaf", ("F6", "up"))
+  lay_your_own(tab, "2. The Teapot")
+  tab.click("Clear the board")
+  expect tab.texts(css(".tray small")) == List.filled(6, Text("not placed"))
+  expect tab.is_disabled("Clear the board") and tab.is_focused("A1")
+
+  tab.reload()
+  tab.click("Lay your own")
+  expect pieces_in(tab, ".marks") == []
+  lay_your_own(tab, "7. The Mountain")
+  expect pieces_in(tab, ".marks") == ["leaf on F6, pointing up"]
+}
+
 test "a symmetric design is kept too, and is still rejected" {
   tab = open_tab("/")
   lay_your_own(tab, "2. The Teapot")
@@ -68,7 +85,7 @@ test "a symmetric design is kept too, and is still rejected" {
   tab.click("Lay your own")
   expect tab.is_visible("A2, fish pointing right") and tab.is_visible("D2, fish pointing left")
   expect tab.is_visible("Rejected. The pieces look the same when flipped left to right.")
-  expect tab.is_disabled("Use this design")
+  expect tab.is_disabled("Use this design") and tab.is_enabled("Clear the board")
 }
 
 // The fish and the bee, as this version of the page saves them.

@@ -35,6 +35,8 @@ pub fn drop(index: Size, target: Cell?) {
   change(it => if target is some(cell) { it.place(index, cell) } else { it.lift(index) })
 }
 
+pub fn clear_design() { change(it => it = designs.blank(it.side)) }
+
 fn change(make_change: fn(edit Draft)) {
   make_change(edit @draft)
   if game.stage == :designing { designs.keep(@draft) }

@@ -9,6 +9,12 @@ fn in_workshop(spelling: Str) -> BrowserTab {
   tab
 }
 
+test "the workshop says how many pieces its tray has" {
+  tab = in_workshop(teapot)
+  expect tab.has_text(css(".desk"), "Set down up to six pieces, and tap one to turn it.")
+  expect tab.count(css(".tray li")) == 6
+}
+
 test "a symmetric design is rejected, with its axis, until the symmetry is broken" {
   tab = in_workshop(teapot)
   expect tab.is_disabled("Use this design")

@@ -1,4 +1,5 @@
 // What the page shows while the player lays out a design.
+import icons { Icon }
 import ../game
 import ../rules/design { Symmetry }
 import ../workshop
@@ -6,7 +7,7 @@ import ./markers { Tray }
 
 pub view Designer() {
   <p>
-    "Set down as many pieces as you like, and tap one to turn it. "
+    "Set down up to six pieces, and tap one to turn it. "
     "Twins that mirror each other would hide a wrong flip, so a symmetric design is rejected."
   </p>
   <Tray/>
@@ -19,6 +20,12 @@ pub view Designer() {
       "Use this design"
     </button>
     <button class="big" on.click={game.stop_designing()}>"Back"</button>
+  </div>
+  <div class="row extras">
+    <button class="ghost small" disabled={workshop.is_empty} on.click={workshop.clear_board()}>
+      <Icon name={icons.eraser}/>
+      "Clear the board"
+    </button>
   </div>
 }
 
