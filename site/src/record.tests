@@ -198,6 +198,16 @@ test "a kept design earns nothing when it's played on a later visit" {
   expect tab.is_visible("Every piece in its place") and tab.stored(:local, "record") is none
 }
 
+test "saving a win or a pace leaves the kept design alone" {
+  tab = with_own_design()
+  for control in ["1. The Sailboat", "Quick"] { tab.click(control) }
+  mark_the_sailboat(tab, false)
+  peel(tab)
+  tab.reload()
+  tab.click("Lay your own")
+  expect standings(tab)[0] == "solved at first look" and tab.is_visible("B1, fish pointing up")
+}
+
 test "leaving for a dealt puzzle while the paper is coming off doesn't make the last one count" {
   for tab in [with_own_design(), open_puzzle("sailboat.fish-B1-up.flip-whole-left_right")] {
     mark_the_sailboat(tab, false)
