@@ -113,6 +113,8 @@ test "in the tray, a finger only moves a marker if it starts on the piece itself
     }
   }
 
+  // The swipes have scrolled down the page, so bring the top of the board back into the window.
+  tab.scroll_by(row, 0.0, tab.bounding_box(css("#board")).y)
   tab.finger_down(css(".tray li:first-child .piece-icon"), 0.0, 0.0)
   tab.finger_move("B3", 20.0, 20.0)
   tab.finger_up()
