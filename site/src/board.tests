@@ -4,8 +4,9 @@ import ./playing { mark, open_puzzle, peel, watch_moves }
 import ./rules/grid { Cell }
 import ./rules/levels { Level }
 import ./rules/pieces { Piece, carry_all }
-import ./rules/puzzle { Mistake, Puzzle, Slip }
+import ./rules/puzzle { Puzzle }
 import ./rules/sheet { Sheet }
+import ./rules/slips { Mistake, Slip, follow }
 import ./rules/spelling { spell }
 
 with test_tabs
@@ -54,7 +55,8 @@ fn play_with_slip(level: Level, puzzle: Puzzle, slip: Slip) {
 
   watch_moves(tab)
   expect_paper(tab, Sheet(side).after_all(moves))
-  answer = carry_all(design, slip.applied_to(moves), side)
+  steps = slip.applied_to(moves)
+  answer = follow(design, steps, side)
   mark_all(tab, answer)
   expect_pieces(tab, ".marks", answer, side)
   peel(tab)
@@ -64,9 +66,8 @@ fn play_with_slip(level: Level, puzzle: Puzzle, slip: Slip) {
   for made in 0..=moves.size {
     tab.type("Moves made", "{made}")
     real = carry_all(design, moves[..made], side)
-    imagined = if made <= slip.at { moves[..made].list() } else { slip.applied_to(moves[..made]) }
     expect_pieces(tab, ".real", real, side)
-    expect_pieces(tab, ".ghosts", carry_all(design, imagined, side), side)
+    expect_pieces(tab, ".ghosts", follow(design, steps[..made], side), side)
     expect real.map(piece => stones_on(tab, piece.spot.cell, side)) == first_stones
     expect tab.count(css(".tile")) == side * side
   }

@@ -2,7 +2,7 @@
 import ./game
 import ./playback
 import ./rules/ghosts { Ghosts }
-import ./rules/puzzle { Slip }
+import ./rules/slips { Slip }
 
 // The move that the player last asked to see. If it has a slip, that's the one the ghosts make.
 var chosen_move = 0

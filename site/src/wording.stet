@@ -3,8 +3,8 @@ import ./rules/design { Flaw }
 import ./rules/grid { Spot }
 import ./rules/moves { Move }
 import ./rules/pieces { Piece }
-import ./rules/puzzle { Mistake, Slip }
 import ./rules/review { Finding, Verdict, moves_blamed }
+import ./rules/slips { Mistake, Slip }
 
 pub fn spot_name(spot: Spot) -> Text { "{spot.cell.name()}, pointing {spot.facing.name}" }
 

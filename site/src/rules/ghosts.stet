@@ -1,16 +1,16 @@
 // The replay shows the player's mental picture as ghosts of the pieces, which end on their marks.
 import ./grid { Side }
-import ./moves { Move }
 import ./pieces { Piece, can_all_be_undone, carried, carry_all, look_alike }
-import ./puzzle { Puzzle, Slip }
+import ./puzzle { Puzzle }
 import ./review { judge }
+import ./slips { Slip, Step, follow }
 
-// There's a step for each real move, which is none where the ghosts sit that move out.
-pub type Ghosts { side: Side, start: List<Piece>, steps: List<Move?> }
+// There's a step for each real move.
+pub type Ghosts { side: Side, start: List<Piece>, steps: List<Step> }
 
 // Ghosts that start with the real pieces, and part from them at the slip.
 pub fn Ghosts.making(slip: Slip, puzzle: Puzzle) -> Ghosts {
-  require 0 <= slip.at < puzzle.moves.size
+  require slip.is_possible_in(puzzle.moves)
   claim result.steps.size == puzzle.moves.size
 
   // They keep up with the real pieces until the slip, and end where the slip leads.
@@ -18,22 +18,16 @@ pub fn Ghosts.making(slip: Slip, puzzle: Puzzle) -> Ghosts {
     result.after(made) == carry_all(puzzle.design.pieces, puzzle.moves[..made], puzzle.design.side)
   }
 
-  claim result.after(puzzle.moves.size)
-    == carry_all(puzzle.design.pieces, slip.applied_to(puzzle.moves), puzzle.design.side)
+  claim result.after(puzzle.moves.size) == slip.outcome(puzzle.design, puzzle.moves)
 
-  var steps = puzzle.moves.map(move => some(move))
-  steps[slip.at] = match slip.mistake {
-    :skipped => none
-    :other_way => puzzle.moves[slip.at].other_way()
-  }
-
+  steps = slip.applied_to(puzzle.moves)
   Ghosts { side: puzzle.design.side, start: puzzle.design.pieces, steps }
 }
 
 // When no slip explains an answer, there's no telling where it went wrong. These ghosts make every
 // move, from wherever they'd have had to start.
 pub fn Ghosts.traced_back(answer: [Piece], puzzle: Puzzle) -> Ghosts {
-  claim result.steps == puzzle.moves.map(move => some(move))
+  claim result.steps == puzzle.moves.map(move => Step.make(move))
   claim result.after(puzzle.moves.size) == answer
 
   side = puzzle.design.side
@@ -45,11 +39,10 @@ pub fn Ghosts.traced_back(answer: [Piece], puzzle: Puzzle) -> Ghosts {
     can_all_be_undone(piece.spot, puzzle.moves, undoing, side)
   }
 
-  prove puzzle.moves.map(move => some(move)).filter_map(step => step) == puzzle.moves
-  Ghosts { side, start, steps: puzzle.moves.map(move => some(move)) }
+  Ghosts { side, start, steps: puzzle.moves.map(move => Step.make(move)) }
 }
 
-pub fn Ghosts.step(self, at: Size) -> Move? {
+pub fn Ghosts.step(self, at: Size) -> Step {
   require at < @steps.size
   claim never panics
 
@@ -60,7 +53,7 @@ pub fn Ghosts.after(self, step_count: Size) -> List<Piece> {
   require step_count <= @steps.size
   claim never panics
 
-  carry_all(@start, @steps[..step_count].filter_map(step => step), @side)
+  follow(@start, @steps[..step_count], @side)
 }
 
 // Whichever of the named slips the ghosts make, they end on the player's marks.
@@ -72,8 +65,6 @@ pub proof fn end_on_the_marks(puzzle: Puzzle, answer: [Piece], slip: Slip) {
 // The step that's animated is the one that takes the ghosts to where they're next drawn.
 pub proof fn step_leads_on(ghosts: Ghosts, at: Size) {
   require at < ghosts.steps.size
-  claim ghosts.after(at + 1) == match ghosts.step(at) {
-    none => ghosts.after(at)
-    some(move) => ghosts.after(at).map(piece => piece.after(move, ghosts.side))
-  }
+  claim ghosts.after(at + 1) == ghosts.after(at)
+    .map(piece => Piece { ..piece, spot: ghosts.step(at).carry(piece.spot, ghosts.side) })
 }

@@ -1,7 +1,7 @@
 import ./levels { Level }
 import ./pieces { look_alike }
-import ./puzzle { Mistake }
 import ./review { judge }
+import ./slips { Mistake }
 
 test "ghosts part from the pieces at the slip, and end on an answer that's blamed on it" (
   level: Level,

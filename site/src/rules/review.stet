@@ -1,8 +1,9 @@
 // What the player is told about their answer, which is the list of pieces that they marked.
 import ./design { Symmetry, symmetry_between }
 import ./grid { Cell, Facing, Spot }
-import ./pieces { Kind, Piece, carry_all, look_alike }
-import ./puzzle { Mistake, Puzzle, Slip, slips_leading_to }
+import ./pieces { Kind, Piece, look_alike }
+import ./puzzle { Puzzle }
+import ./slips { Mistake, Slip, slips_leading_to }
 
 pub type Verdict =
   | solved
@@ -26,13 +27,12 @@ pub fn judge(puzzle: Puzzle, answer: [Piece]) -> Verdict {
 
   // A slip is named when, and only when, making it reproduces the whole answer.
   claim every slip: Slip {
-    result.slips().has(slip)
-      == (0 <= slip.at < puzzle.moves.size and look_alike(imagined(puzzle, slip), answer))
+    result.slips().has(slip) == slip.gives(puzzle.design, puzzle.moves, answer)
   }
 
   // Nobody is told that they slipped when some mark of theirs says otherwise.
   claim every slip in result.slips() {
-    every mark in answer { imagined(puzzle, slip).has(mark) }
+    every mark in answer { slip.outcome(puzzle.design, puzzle.moves).has(mark) }
   }
 
   claim if result is :slipped(named) { not named.is_empty() }
@@ -44,16 +44,10 @@ pub fn judge(puzzle: Puzzle, answer: [Piece]) -> Verdict {
   }
 
   if look_alike(puzzle.solution, answer) { return :solved }
-  slips = slips_leading_to(puzzle.design, puzzle.moves, answer)
+  slips = slips_leading_to(puzzle.design, puzzle.moves, answer, Mistake.all)
   if not slips.is_empty() { return :slipped(slips) }
   symmetry = symmetry_between(puzzle.solution, answer, puzzle.design.side) else return :unexplained
   :reoriented(symmetry)
-}
-
-spec fn imagined(puzzle: Puzzle, slip: Slip) -> [Piece] {
-  require 0 <= slip.at < puzzle.moves.size
-
-  carry_all(puzzle.design.pieces, slip.applied_to(puzzle.moves), puzzle.design.side)
 }
 
 // How the answer did on one piece of the solution.

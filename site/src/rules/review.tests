@@ -1,4 +1,5 @@
 import ./helpers { cell, mirror, piece, puzzle_of, topple, turn }
+import ./pieces { carry_all }
 
 const fish_and_bird = [piece(:fish, "A2", :right), piece(:bird, "B4", :up)]
 

@@ -7,6 +7,7 @@ import ../replay
 import ../rules/moves { Move }
 import ../rules/pieces { Piece, carry_all }
 import ../rules/sheet { Sheet, Tile }
+import ../rules/slips { Step }
 import ./glass { PieceOnBoard }
 import ./panels { Panels }
 import ./paper { Paper }
@@ -45,21 +46,25 @@ pub view Mosaic() {
       }
     }
   </Panels>
-  if replay.has_ghosts {
-    <div class="layer ghosts" role="group" aria-label="Your mental picture">
-      <Pieces
-        pieces={replay.ghosts.after(game.moves_made.size)}
-        move={
-          if game.move_under_way is none { none } else { replay.ghosts.step(game.moves_made.size) }
-        }
-      />
-    </div>
-  }
+  if replay.has_ghosts { <MentalPicture/> }
   <div class="layer real" role="group" aria-label="The pieces">
     <Pieces
       pieces={carry_all(game.puzzle.design.pieces, game.moves_made, @side)}
       move={game.move_under_way}
     />
+  </div>
+}
+
+view MentalPicture() {
+  made = game.moves_made.size
+  pieces = replay.ghosts.after(made)
+  step: Step = if game.move_under_way is none { :stay } else { replay.ghosts.step(made) }
+
+  <div class="layer ghosts" role="group" aria-label="Your mental picture">
+    match step {
+      :stay => <Pieces pieces={pieces} move={none}/>
+      :make(move) => <Pieces pieces={pieces} move={move}/>
+    }
   </div>
 }
 
