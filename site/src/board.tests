@@ -8,6 +8,7 @@ import ./rules/puzzle { Puzzle }
 import ./rules/sheet { Sheet }
 import ./rules/slips { Mistake, Slip, follow }
 import ./rules/spelling { spell }
+import ./wording { badge_text }
 
 with test_tabs
 
@@ -62,7 +63,7 @@ fn play_with_slip(level: Level, puzzle: Puzzle, slip: Slip) {
   peel(tab)
   expect_pieces(tab, ".ghosts", answer, side)
 
-  tab.click(css(".moves li:nth-child({slip.at + 1}) button:has(.badge)"))
+  tab.click("Move {slip.at + 1}: {badge_text(slip.mistake)}")
   for made in 0..=moves.size {
     tab.type("Moves made", "{made}")
     real = carry_all(design, moves[..made], side)

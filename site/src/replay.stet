@@ -4,14 +4,10 @@ import ./playback
 import ./rules/ghosts { Ghosts }
 import ./rules/slips { Slip }
 
-// The move that the player last asked to see. If it has a slip, that's the one the ghosts make.
-var chosen_move = 0
+var chosen: Slip? = none
 
-pub live slip = if slip_at(@chosen_move) is some(chosen) {
-  some(chosen)
-} else {
-  game.verdict.slips().first()
-}
+// The slip that the ghosts make.
+pub live slip = game.verdict.slips().first_where(named => @chosen is none or @chosen == named)
 
 pub live has_ghosts = game.stage == :reviewing and game.verdict != :solved
 
@@ -23,13 +19,18 @@ pub live ghosts = if @slip is some(slip) {
 
 pub live is_rewound = playback.moves_made < game.move_count
 
-pub fn slip_at(at: Int) -> Slip? { game.verdict.slips().first_where(it => it.at == at) }
+pub fn slips_at(at: Int) -> List<Slip> { game.verdict.slips().filter(it => it.at == at) }
 
 pub fn play_all() { play(0, game.move_count) }
 
 pub fn play_move(at: Int) {
-  if slip_at(at) is not none { @chosen_move = at }
+  if slips_at(at).first() is some(first) { @chosen = first }
   play(at, at + 1)
+}
+
+pub fn play_slip(named: Slip) {
+  @chosen = named
+  play(named.at, named.at + 1)
 }
 
 fn play(from: Int, to: Int) {
@@ -41,5 +42,5 @@ fn play(from: Int, to: Int) {
 task forget_choice {
   run while game.stage != :reviewing
 
-  @chosen_move = 0
+  @chosen = none
 }

@@ -24,6 +24,12 @@ fn captions(tab: BrowserTab, moments: [Str]) -> List<Text> {
   })
 }
 
+// The badge that a screen reader is told is pressed. There has to be just one.
+fn chosen_badge(tab: BrowserTab) -> Text? {
+  expect tab.count(css(".badge[aria-pressed=false]")) == tab.count(css(".badge")) - 1
+  tab.attribute(css(".badge[aria-pressed=true]"), "aria-label")
+}
+
 test "the ghosts keep up with the pieces until the skipped move, and then stay behind" {
   tab = after_answering(("D2", "left"), ("C4", "up"))
   expect tab.texts(css(".moves li:last-child .badge")) == ["skipped?"]
@@ -45,18 +51,48 @@ test "the ghosts keep up with the pieces until the skipped move, and then stay b
 test "of two slips, the ghosts make the one whose move was chosen" {
   tab = after_answering(("B1", "down"), ("D2", "left"))
   expect tab.texts(css(".badge")) == ["other way?", "other way?"]
-  tab.click(css(".moves li:first-child button"))
+  tab.click(css(".moves li:first-child .move"))
   wait(10s)
   expect pieces_in(tab, ".ghosts") == ["fish on A3, pointing right", "bird on B1, pointing down"]
-  tab.click(css(".moves li:last-child button"))
+  tab.click(css(".moves li:last-child .move"))
   expect pieces_in(tab, ".ghosts") == flipped
   wait(10s)
   expect pieces_in(tab, ".ghosts") == ["fish on B1, pointing down", "bird on D2, pointing left"]
 }
 
+test "a badge chooses its slip and replays its move, by pointer or by keyboard" {
+  tab = after_answering(("B1", "down"), ("D2", "left"))
+  expect chosen_badge(tab) == "Move 1: other way?"
+  match each("pointer", "enter", "space") {
+    "pointer" => tab.click("Move 2: other way?")
+    key => tab.press_in("Move 2: other way?", key)
+  }
+
+  expect chosen_badge(tab) == "Move 2: other way?" and tab.is_focused("Move 2: other way?")
+  expect pieces_in(tab, ".real") == flipped and pieces_in(tab, ".ghosts") == flipped
+  wait(10s)
+  expect pieces_in(tab, ".real") == solution
+
+  tab.click("Move 1: other way?")
+  expect pieces_in(tab, ".real") == design
+  wait(10s)
+  expect pieces_in(tab, ".real") == flipped
+  expect pieces_in(tab, ".ghosts") == ["fish on A3, pointing right", "bird on B1, pointing down"]
+}
+
+test "the whole replay, the slider and a move with no badge all keep the choice" {
+  tab = answer_cat_with_two_slips()
+  tab.click("Move 3: other way?")
+  tab.click("See the replay")
+  wait(10s)
+  tab.type("Moves made", "1")
+  tab.click(css(".moves li:nth-child(2) .move"))
+  expect chosen_badge(tab) == "Move 3: other way?"
+}
+
 test "the move that was chosen in one review isn't still chosen in the next" {
   tab = after_answering(("B1", "down"), ("D2", "left"))
-  tab.click(css(".moves li:last-child button"))
+  tab.click(css(".moves li:last-child .move"))
   tab.click("Try another")
   tab.click("Copy a link")
   copied = tab.copied() else panic("no link was copied")
@@ -84,7 +120,7 @@ test "the caption tells of the slip that the ghosts are making, and only at its 
     "The solid pieces are real, and the dashed ones are your marks.",
   ]
 
-  tab.click(css(".moves li:last-child button"))
+  tab.click(css(".moves li:last-child .move"))
   expect captions(tab, ["0.5", "1.5", "2.5"]) == [
     "Move 1 of 3: Flip the sheet left to right",
     "Move 2 of 3: Flip the left half top to bottom",
@@ -127,7 +163,7 @@ test "a right answer has no ghosts" {
 
 test "a smaller mosaic can be chosen in the middle of a replay" {
   tab = after_answering(("D2", "left"), ("C4", "up"))
-  tab.click(css(".moves li:last-child button"))
+  tab.click(css(".moves li:last-child .move"))
   wait(1s)
   tab.click("1. The Sailboat")
   wait(10s)

@@ -56,6 +56,11 @@ fn blame(mistake: Mistake, slips: [Slip]) -> Text? {
   }
 }
 
+pub table badge_text(mistake: Mistake) -> Str {
+  :skipped   => "skipped?"
+  :other_way => "other way?"
+}
+
 // What the replay says as the ghosts make their slip.
 pub fn parting(slip: Slip) -> Text {
   match slip.mistake {

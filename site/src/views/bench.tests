@@ -53,7 +53,7 @@ test "whatever sets the sheet moving, the player can see it" {
   peel(tab)
   tab.press("k")
   expect shows_a_move(tab, height)
-  for control in [css(".moves li:last-child button"), "See the replay"] {
+  for control in [css(".moves li:last-child .move"), "See the replay"] {
     tab.click(control)
     expect shows_a_move(tab, height)
   }

@@ -3,7 +3,8 @@ import icons { Icon }
 import ../game
 import ../playback { Pace }
 import ../replay
-import ../wording { move_name }
+import ../rules/slips { Slip }
+import ../wording { badge_text, move_name }
 import ./guides { MoveIcon }
 
 // A move isn't named until it begins.
@@ -26,18 +27,33 @@ pub view MovesToReplay() {
   <ol class="rows moves" aria-label="Moves">
     for i, move in game.puzzle.moves key i {
       <li class.current={replay.is_rewound and i + 1 == playback.moves_begun}>
-        <button class="plain" data-tip="Replay move {i + 1}" on.click={replay.play_move(i)}>
-          <MoveIcon move={move} side={game.level.side}/>
-          <span class="name">{move_name(move)}</span>
-          if replay.slip_at(i) is some(slip) {
-            <span class="badge warning">
-              if slip.mistake == :skipped { "skipped?" } else { "other way?" }
-            </span>
+        <div class="entry">
+          <button class="plain move" data-tip="Replay move {i + 1}" on.click={replay.play_move(i)}>
+            <MoveIcon move={move} side={game.level.side}/>
+            {move_name(move)}
+          </button>
+          slips = replay.slips_at(i)
+          if not slips.is_empty() {
+            <div class="slips">
+              for slip in slips key slip.mistake { <SlipBadge slip={slip}/> }
+            </div>
           }
-        </button>
+        </div>
       </li>
     }
   </ol>
+}
+
+// Several moves may have the same badge, so a screen reader is told whose it is.
+view SlipBadge(slip: Slip) {
+  <button
+    class="badge"
+    aria-label="Move {slip.at + 1}: {badge_text(slip.mistake)}"
+    aria-pressed={replay.slip == slip}
+    on.click={replay.play_slip(slip)}
+  >
+    {badge_text(slip.mistake)}
+  </button>
 }
 
 pub view PaceChoice() {

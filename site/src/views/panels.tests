@@ -66,7 +66,7 @@ test "in the replay the stones and the glass travel together, and the ghosts go 
     (2, "0.8", "rotateY", "rotateY"),
     (2, "1.8", "rotate", "-rotate"),
   ] {
-    tab.click(css(".moves li:nth-child({slip_at}) button"))
+    tab.click(css(".moves li:nth-child({slip_at}) .move"))
     tab.type("Moves made", moment)
     expect [".board", ".real", ".ghosts"].map(layer => motion_of(tab, layer))
       == [real, real, imagined]
