@@ -44,15 +44,18 @@ pub fn answer_teapot(tab: BrowserTab, fish: (Str, Str), bird: (Str, Str)) {
   peel(tab)
 }
 
-// The answer fits leaving out move 1, or making move 3 the other way.
-pub fn answer_cat_with_two_slips() -> BrowserTab {
-  tab = open_puzzle(cat)
+// Plays a linked puzzle up to its review. Each mark is a marker's name, a cell and a direction.
+pub fn review_of(spelling: Str, marks: [(Str, Str, Str)]) -> BrowserTab {
+  tab = open_puzzle(spelling)
   watch_moves(tab)
-  mark(tab, "fish", ("C1", "left"))
-  mark(tab, "bird", ("D3", "up"))
-  mark(tab, "leaf", ("B1", "up"))
+  for (name, cell, facing) in marks { mark(tab, name, (cell, facing)) }
   peel(tab)
   tab
+}
+
+// The answer fits leaving out move 1, or making move 3 the other way.
+pub fn answer_cat_with_two_slips() -> BrowserTab {
+  review_of(cat, [("fish", "C1", "left"), ("bird", "D3", "up"), ("leaf", "B1", "up")])
 }
 
 pub fn peel(tab: BrowserTab) {
@@ -64,4 +67,21 @@ pub fn peel(tab: BrowserTab) {
 // How the small pictures of these kinds of piece are turned, in some part of the page.
 pub fn icon_turns(tab: BrowserTab, part: Str, kinds: [Str]) -> List<Text> {
   kinds.map(kind => tab.attribute(css("{part} > g:has(.glass-{kind})"), "transform") else "")
+}
+
+pub fn verdict_on(tab: BrowserTab) -> List<Text> { tab.texts(css(".verdict h3, .verdict p")) }
+
+pub fn caption(tab: BrowserTab) -> Text { tab.texts(css(".caption")).join("") }
+
+pub fn captions(tab: BrowserTab, moments: [Str]) -> List<Text> {
+  moments.map(moment => {
+    tab.type("Moves made", moment)
+    caption(tab)
+  })
+}
+
+// The badge that a screen reader is told is pressed. There has to be just one.
+pub fn chosen_badge(tab: BrowserTab) -> Text? {
+  expect tab.count(css(".badge[aria-pressed=false]")) == tab.count(css(".badge")) - 1
+  tab.attribute(css(".badge[aria-pressed=true]"), "aria-label")
 }

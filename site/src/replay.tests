@@ -1,5 +1,8 @@
 import test_tabs { BrowserTab, css, wait }
-import ./playing { answer_cat_with_two_slips, answer_teapot, open_puzzle, pieces_in, teapot }
+import ./playing {
+  answer_cat_with_two_slips, answer_teapot, caption, captions, chosen_badge, open_puzzle, pieces_in,
+  teapot,
+}
 import ./rules/pieces { carry_all }
 import ./rules/spelling { read_puzzle }
 
@@ -13,21 +16,6 @@ fn after_answering(fish: (Str, Str), bird: (Str, Str)) -> BrowserTab {
   tab = open_puzzle(teapot)
   answer_teapot(tab, fish, bird)
   tab
-}
-
-fn caption(tab: BrowserTab) -> Text { tab.texts(css(".caption")).join("") }
-
-fn captions(tab: BrowserTab, moments: [Str]) -> List<Text> {
-  moments.map(moment => {
-    tab.type("Moves made", moment)
-    caption(tab)
-  })
-}
-
-// The badge that a screen reader is told is pressed. There has to be just one.
-fn chosen_badge(tab: BrowserTab) -> Text? {
-  expect tab.count(css(".badge[aria-pressed=false]")) == tab.count(css(".badge")) - 1
-  tab.attribute(css(".badge[aria-pressed=true]"), "aria-label")
 }
 
 test "the ghosts keep up with the pieces until the skipped move, and then stay behind" {

@@ -36,7 +36,7 @@ pub table headline(verdict: Verdict) -> Str {
   :unexplained   => "Not quite"
 }
 
-const no_single_slip = "No single skipped or reversed move gives your whole answer."
+const no_single_slip = "No single slip gives your whole answer."
 
 pub fn explanation(verdict: Verdict) -> Text {
   match verdict {
@@ -50,23 +50,33 @@ pub fn explanation(verdict: Verdict) -> Text {
 fn blame(mistake: Mistake, slips: [Slip]) -> Text? {
   numbers = moves_blamed(slips, mistake).map(at => "{at + 1}").join(" or ")
   if numbers.is_empty() { return none }
-  match mistake {
-    :skipped => "Leaving out move {numbers} gives exactly your answer."
-    :other_way => "Making move {numbers} the other way gives exactly your answer."
+  opening = match mistake {
+    :skipped => "Leaving out move {numbers}"
+    :other_way => "Making move {numbers} the other way"
+    :flipped => "Taking move {numbers} for a flip"
+    :whole_sheet => "Making move {numbers} on the whole sheet"
   }
+
+  "{opening} gives exactly your answer."
 }
 
 pub table badge_text(mistake: Mistake) -> Str {
-  :skipped   => "skipped?"
-  :other_way => "other way?"
+  :skipped     => "skipped?"
+  :other_way   => "other way?"
+  :flipped     => "flipped?"
+  :whole_sheet => "whole sheet?"
 }
 
 // What the replay says as the ghosts make their slip.
 pub fn parting(slip: Slip) -> Text {
-  match slip.mistake {
-    :skipped => "Move {slip.at + 1}: the sheet moves, but your picture may have stayed put."
-    :other_way => "Move {slip.at + 1}: your picture may have gone the other way."
+  doing = match slip.mistake {
+    :skipped => "the sheet moves, but your picture may have stayed put"
+    :other_way => "your picture may have gone the other way"
+    :flipped => "the halves swap, but your picture may have flipped"
+    :whole_sheet => "one panel moves, but you may have moved the whole sheet"
   }
+
+  "Move {slip.at + 1}: {doing}."
 }
 
 pub fn remark(finding: Finding) -> Text {

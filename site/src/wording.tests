@@ -4,43 +4,67 @@ import ./rules/pieces { carry_all, look_alike }
 import ./rules/puzzle { Puzzle }
 import ./rules/review { judge }
 
-// The move numbers in those sentences of `text` that begin with `opening`.
-fn numbers_in(text: Str, opening: Str) -> List<Int> {
-  sentences = text.split('.').list().filter(sentence => sentence.trim().starts_with(opening))
+// Words that only one sort's sentence has.
+table telltale(mistake: Mistake) -> Str {
+  :skipped     => "Leaving out"
+  :other_way   => "the other way"
+  :flipped     => "for a flip"
+  :whole_sheet => "on the whole sheet"
+}
+
+// The move numbers in those sentences of `text` that have this phrase.
+fn numbers_in(text: Str, phrase: Str) -> List<Int> {
+  sentences = text.split('.').list().filter(sentence => sentence.contains(phrase))
   sentences.flat_map(sentence => sentence.words().list().filter_map(word => word.to_int()))
 }
 
-// For each move, where the pieces land if `stand_in` is made in its place.
-fn answers_with(puzzle: Puzzle, stand_in: fn(Move) -> List<Move>) -> List<List<Piece>> {
-  List.filled_by(puzzle.moves.size, at => {
-    moves = puzzle.moves[..at] + stand_in(puzzle.moves[at]) + puzzle.moves[at + 1..]
-    carry_all(puzzle.design.pieces, moves, puzzle.design.side)
-  })
+// A plain model of where the pieces land after one mistake, or none if that move has no such one.
+fn answer_with(puzzle: Puzzle, mistake: Mistake, at: Int) -> List<Piece>? {
+  (moves, side) = (puzzle.moves, puzzle.design.side)
+  stand_in: List<Move> = match (mistake, moves[at]) {
+    (:skipped, _) => []
+    (:other_way, move) => [move.other_way()]
+    (:flipped, :swap(way)) => [:flip(:whole, way)]
+    (:whole_sheet, :flip(panel, way)) if panel != :whole => [:flip(:whole, way)]
+    (:whole_sheet, :turn(panel, spin)) if panel != :whole => [:turn(:whole, spin)]
+    else => return none
+  }
+
+  carry_all(puzzle.design.pieces, moves[..at] + stand_in + moves[at + 1..], side)
 }
 
-fn numbers_giving(answer: [Piece], answers: [List<Piece>]) -> List<Int> {
-  List.filled_by(answers.size, at => at + 1).filter(n => look_alike(answers[n - 1], answer))
+fn numbers_giving(answer: [Piece], answers: [List<Piece>?]) -> List<Int> {
+  List
+    .filled_by(answers.size, at => at + 1)
+    .filter(n => answers[n - 1] is some(given) and look_alike(given, answer))
 }
 
 test "the review's sentences name just the moves that give the answer, each for its own mistake" {
-  var with_both_kinds = 0
+  set_time_limit(2m)
+  var named_with_another = Set<Mistake>()
   for level in Level.all {
     for seed in 0..40 {
       puzzle = level.deal(seed)
-      skipping = answers_with(puzzle, _ => [])
-      reversing = answers_with(puzzle, move => [move.other_way()])
-      for answer in skipping + reversing + [puzzle.solution, level.deal(seed + 1).solution] {
+      by_sort = Mistake.all.map(
+        mistake => List.filled_by(puzzle.moves.size, at => answer_with(puzzle, mistake, at))
+      )
+      slipped = by_sort.flat_map(answers => answers.filter_map(answer => answer))
+      for answer in slipped + [puzzle.solution, level.deal(seed + 1).solution] {
         text = explanation(judge(puzzle, answer))
-        (left_out, reversed) = (numbers_in(text, "Leaving out"), numbers_in(text, "Making"))
-        expect left_out == numbers_giving(answer, skipping)
-        expect reversed == numbers_giving(answer, reversing)
-        if not left_out.is_empty() and not reversed.is_empty() { with_both_kinds += 1 }
+        is_right = look_alike(answer, puzzle.solution)
+        for i, mistake in Mistake.all {
+          named = numbers_in(text, telltale(mistake))
+          expect named == if is_right { [] } else { numbers_giving(answer, by_sort[i]) }
+          if 0 < named.size < numbers_in(text, "gives exactly").size {
+            named_with_another.add(mistake)
+          }
+        }
       }
     }
   }
 
-  // Such answers are rare, and they're the ones in which a slip could go under the wrong kind.
-  expect with_both_kinds > 0
+  // Such answers are rare, and they're the ones in which a slip could go under the wrong sort.
+  expect named_with_another.has(:skipped) and named_with_another.has(:other_way)
 }
 
 test "each panel is called by its own name" {

@@ -11,13 +11,16 @@ test "ghosts part from the pieces at the slip, and end on an answer that's blame
   puzzle = level.deal(seed)
   for at in 0..puzzle.moves.size {
     slip = Slip { at, mistake }
+    if not slip.is_possible_in(puzzle.moves) { continue }
     ghosts = Ghosts.making(slip, puzzle)
+    is_harmless = look_alike(ghosts.after(puzzle.moves.size), puzzle.solution)
+    if is_harmless { expect mistake is not :skipped | :other_way }
     for made in 0..=puzzle.moves.size {
       real = carry_all(puzzle.design.pieces, puzzle.moves[..made], level.side)
-      expect look_alike(ghosts.after(made), real) == (made <= at)
+      expect look_alike(ghosts.after(made), real) == (made <= at or is_harmless)
     }
 
-    expect judge(puzzle, ghosts.after(puzzle.moves.size)).slips().has(slip)
+    expect judge(puzzle, ghosts.after(puzzle.moves.size)).slips().has(slip) != is_harmless
   }
 }
 

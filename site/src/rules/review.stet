@@ -15,7 +15,7 @@ pub fn Verdict.slips(self) -> List<Slip> {
   if self is :slipped(slips) { slips } else { [] }
 }
 
-// The positions of the moves that are blamed for this kind of mistake, and not for the other.
+// The positions of the moves that are blamed for this sort of mistake, and not for another.
 pub fn moves_blamed(slips: [Slip], mistake: Mistake) -> List<Int> {
   claim every at: Int { result.has(at) == slips.has(Slip { at, mistake }) }
 
@@ -25,9 +25,12 @@ pub fn moves_blamed(slips: [Slip], mistake: Mistake) -> List<Int> {
 pub fn judge(puzzle: Puzzle, answer: [Piece]) -> Verdict {
   claim (result == :solved) == look_alike(puzzle.solution, answer)
 
-  // A slip is named when, and only when, making it reproduces the whole answer.
+  // For a wrong answer, a slip is named when, and only when, making it reproduces the whole answer.
+  // A right answer is never told of one.
   claim every slip: Slip {
-    result.slips().has(slip) == slip.gives(puzzle.design, puzzle.moves, answer)
+    result.slips().has(slip)
+      == (not look_alike(puzzle.solution, answer)
+        and slip.gives(puzzle.design, puzzle.moves, answer))
   }
 
   // Nobody is told that they slipped when some mark of theirs says otherwise.

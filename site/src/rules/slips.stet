@@ -6,9 +6,31 @@ import ./pieces { Piece, carried, look_alike }
 
 // One move that went wrong in the player's head. `at` is its position among the moves, from 0.
 pub data Slip { at: Int, mistake: Mistake }
-pub type Mistake = skipped | other_way
 
-pub fn Slip.is_possible_in(self, moves: [Move]) -> Bool { 0 <= @at < moves.size }
+// The review names them in this order.
+pub type Mistake =
+  | skipped
+  | other_way
+  | flipped      // A swap was taken for a flip.
+  | whole_sheet  // One panel's move was made on all of the sheet.
+
+pub fn Slip.is_possible_in(self, moves: [Move]) -> Bool {
+  claim result
+    == (0 <= @at < moves.size and match (@mistake, moves[@at]) {
+      (:skipped | :other_way, _) => true
+      (:flipped, :swap(_)) => true
+      (:whole_sheet, :flip(panel, _)) => panel != :whole
+      (:whole_sheet, :turn(panel, _)) => panel != :whole
+      else => false
+    })
+
+  move = moves.get(@at) else return false
+  match @mistake {
+    :skipped | :other_way => true
+    :flipped => move is :swap(_)
+    :whole_sheet => move.panel() != :whole
+  }
+}
 
 // What the player's mental picture does while the sheet makes one move.
 pub type Step = stay | make(Move)
@@ -28,9 +50,18 @@ pub fn Slip.applied_to(self, moves: [Move]) -> List<Step> {
   match @mistake {
     :skipped => steps[@at] = :stay
     :other_way => steps[@at] = :make(moves[@at].other_way())
+    :flipped | :whole_sheet => steps[@at] = :make(uncut(moves[@at]))
   }
 
   steps
+}
+
+// What a move looks like to someone who misses that the sheet was cut for it.
+fn uncut(move: Move) -> Move {
+  match move {
+    :flip(_, way) | :swap(way) => :flip(:whole, way)
+    :turn(_, spin) => :turn(:whole, spin)
+  }
 }
 
 // Where the pieces are once all the steps have been taken.
@@ -68,9 +99,12 @@ spec fn Slip.sends(self, start: Spot, moves: [Move], side: Side) -> Spot {
   require @is_possible_in(moves)
 
   (move, spot) = (moves[@at], carried(start, moves[..@at], side))
-  astray = match @mistake {
-    :skipped => spot
-    :other_way => move.other_way().carry(spot, side)
+  astray = match (@mistake, move) {
+    (:other_way, _) => move.other_way().carry(spot, side)
+    (:flipped, :swap(way)) => Move.flip(:whole, way).carry(spot, side)
+    (:whole_sheet, :flip(_, way)) => Move.flip(:whole, way).carry(spot, side)
+    (:whole_sheet, :turn(_, spin)) => Move.turn(:whole, spin).carry(spot, side)
+    else => spot  // The move was skipped.
   }
 
   carried(astray, moves[@at + 1..], side)

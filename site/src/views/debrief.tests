@@ -1,7 +1,7 @@
 import test_tabs { BrowserTab, css }
 import ../playing {
   answer_cat_with_two_slips, answer_teapot, icon_turns, open_puzzle, peel, pieces_in, teapot,
-  watch_moves,
+  verdict_on, watch_moves,
 }
 
 with test_tabs
@@ -11,8 +11,6 @@ fn after_answering(fish: (Str, Str), bird: (Str, Str)) -> BrowserTab {
   answer_teapot(tab, fish, bird)
   tab
 }
-
-fn verdict_on(tab: BrowserTab) -> List<Text> { tab.texts(css(".verdict h3, .verdict p")) }
 
 test "the paper stays on until every piece is marked" {
   tab = open_puzzle(teapot)
@@ -48,8 +46,7 @@ test "a skipped move is named when leaving it out gives the whole answer" {
 
 test "no move is named when one direction differs from what skipping it gives" {
   tab = after_answering(("C1", "down"), ("A2", "left"))
-  expect verdict_on(tab)
-    == ["Not quite", "No single skipped or reversed move gives your whole answer."]
+  expect verdict_on(tab) == ["Not quite", "No single slip gives your whole answer."]
 }
 
 test "two slips that give the same answer are both named" {
@@ -89,8 +86,7 @@ test "each flip and turn of the solution is called by its own name" {
     answer_teapot(tab, fish, bird)
     expect verdict_on(tab) == [
       "Right pattern, wrong way up",
-      "You marked the real pattern, {name}. "
-        + "No single skipped or reversed move gives your whole answer.",
+      "You marked the real pattern, {name}. " + "No single slip gives your whole answer.",
     ]
 
     tab.close()
