@@ -19,6 +19,7 @@ pub live pace = @saved_pace.value
 pub var time = 0.0
 var destination = 0.0
 var is_suspended = false
+var runs_through = false
 
 pub live is_playing = @time != @destination
 pub live moves_made = @time.floor().to_int_clamped(0, 999)
@@ -37,7 +38,9 @@ pub fn jump_to(moment: F64) {
   @destination = moment
 }
 
-pub fn play_to(move_count: Int) {
+// Moves that make one step, as an exchange's two do, aren't parted even by the stepwise pace.
+pub fn play_to(move_count: Int, is_one_step: Bool = false) {
+  @runs_through = is_one_step
   @is_calm = prefers_calm()
   @destination = F64(move_count)
 }
@@ -71,6 +74,6 @@ task advance {
 pub fn seconds_between(frame: F64, later: F64) -> F64 { min(later - frame, 100.0) / 1000.0 }
 
 fn move_playhead(distance: F64) {
-  if @pace == :stepwise { @destination = min(@destination, @time.floor() + 1.0) }
+  if @pace == :stepwise and not @runs_through { @destination = min(@destination, @time.floor() + 1.0) }
   @time = @destination.clamp(@time - distance, @time + distance)
 }

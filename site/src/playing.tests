@@ -44,7 +44,8 @@ pub fn answer_teapot(tab: BrowserTab, fish: (Str, Str), bird: (Str, Str)) {
   peel(tab)
 }
 
-// Plays a linked puzzle up to its review. Each mark is a marker's name, a cell and a direction.
+// Plays a linked puzzle up to its review. Each mark is a name, a cell and a direction, and they
+// come in the tray's order.
 pub fn review_of(spelling: Str, marks: [(Str, Str, Str)]) -> BrowserTab {
   tab = open_puzzle(spelling)
   watch_moves(tab)

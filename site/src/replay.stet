@@ -30,12 +30,12 @@ pub fn play_move(at: Int) {
 
 pub fn play_slip(named: Slip) {
   @chosen = named
-  play(named.at, named.at + 1)
+  play(named.at, named.end(), is_one_step: true)
 }
 
-fn play(from: Int, to: Int) {
+fn play(from: Int, to: Int, is_one_step: Bool = false) {
   playback.jump_to(F64(from))
-  playback.play_to(to)
+  playback.play_to(to, is_one_step: is_one_step)
   Window.scroll_into_view("bench")
 }
 

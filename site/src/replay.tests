@@ -36,9 +36,9 @@ test "the ghosts keep up with the pieces until the skipped move, and then stay b
   expect pieces_in(tab, ".real") == solution and pieces_in(tab, ".ghosts") == flipped
 }
 
-test "of two slips, the ghosts make the one whose move was chosen" {
+test "of several slips, the ghosts make the one whose move was chosen" {
   tab = after_answering(("B1", "down"), ("D2", "left"))
-  expect tab.texts(css(".badge")) == ["other way?", "other way?"]
+  expect tab.texts(css(".badge")) == ["other way?", "order?", "other way?"]
   tab.click(css(".moves li:first-child .move"))
   wait(10s)
   expect pieces_in(tab, ".ghosts") == ["fish on A3, pointing right", "bird on B1, pointing down"]
@@ -86,7 +86,7 @@ test "the move that was chosen in one review isn't still chosen in the next" {
   copied = tab.copied() else panic("no link was copied")
   (_, puzzle) = read_puzzle(copied.cut('=').1 else "") else panic("the link can't be read")
 
-  // On any teapot, making either move the other way gives the same answer.
+  // On any teapot, making either move the other way gives the same answer as exchanging them.
   slipped = [puzzle.moves[0].other_way(), puzzle.moves[1]]
   spots = carry_all(puzzle.design.pieces, slipped, 4).map(piece => piece.spot)
   answer_teapot(
@@ -94,7 +94,7 @@ test "the move that was chosen in one review isn't still chosen in the next" {
     (spots[0].cell.name(), spots[0].facing.name),
     (spots[1].cell.name(), spots[1].facing.name),
   )
-  expect tab.texts(css(".badge")) == ["other way?", "other way?"]
+  expect tab.texts(css(".badge")) == ["other way?", "order?", "other way?"]
   expect captions(tab, ["0.5"]) == ["Move 1: your picture may have gone the other way."]
 }
 

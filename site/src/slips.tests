@@ -1,8 +1,14 @@
 // Each sort of slip, from the review's sentence to what the ghosts do, with answers worked by hand.
-import test_tabs { BrowserTab, css }
-import ./playing { captions, pieces_in, review_of, verdict_on }
+import test_tabs { BrowserTab, css, open_tab, wait }
+import ./playing { captions, chosen_badge, pieces_in, review_of, verdict_on }
 
 with test_tabs
+
+const snail = "snail.fish-A2-right~bird-B4-up"
+  + ".flip-whole-left_right~turn-whole-clockwise~flip-whole-left_right"
+
+const whale = "whale.fish-A1-right~fish-C2-down~bee-B4-left"
+  + ".turn-top_left-clockwise~swap-left_right~flip-whole-top_bottom"
 
 const lighthouse = "lighthouse.fish-A2-right~bird-B4-up"
   + ".turn-whole-clockwise~swap-top_bottom~flip-whole-left_right"
@@ -42,4 +48,70 @@ test "a panel's move that was made on the whole sheet is named, and every ghost 
     == ["Move 1: one panel moves, but you may have moved the whole sheet."]
   expect pieces_in(tab, ".real .panel-resting") == ["bird on A5, pointing up"]
   expect pieces_in(tab, ".ghosts .panel-lifted").size == 3
+}
+
+fn snail_with_five_slips() -> BrowserTab {
+  review_of(snail, [("fish", "C1", "down"), ("bird", "A2", "right")])
+}
+
+test "every slip that fits is named in order, and the ghosts make the first" {
+  tab = snail_with_five_slips()
+  expect verdict_on(tab)[1]
+    == "Making move 1 or 2 or 3 the other way gives exactly your answer. "
+      + "Exchanging moves 1 and 2, or 2 and 3, gives exactly your answer."
+  expect badges(tab) == ["other way? order?", "other way? order?", "other way?"]
+  expect chosen_badge(tab) == "Move 1: other way?"
+  expect fish_after(tab, 1)[1] == "fish on A3, pointing right"
+}
+
+test "an exchange's badge replays both moves, and the ghosts make the later one first" {
+  tab = snail_with_five_slips()
+  tab.click("Move 2: order?")
+  expect tab.value("Moves made") == "1" and chosen_badge(tab) == "Move 2: order?"
+  wait(10s)
+  expect tab.value("Moves made") == "3"
+  expect [1, 2, 3].map(made => fish_after(tab, made)[1])
+    == ["fish on D2, pointing left", "fish on A2, pointing right", "fish on C1, pointing down"]
+  expect captions(tab, ["0.5", "1.5", "2.5"]) == [
+    "Move 1 of 3: Flip the sheet left to right",
+    "Move 2: your picture may have made move 3 first.",
+    "Move 3: your picture may have made move 2 only now.",
+  ]
+}
+
+test "a press on a move replays it alone, and chooses its first badge" {
+  tab = snail_with_five_slips()
+  tab.click("Move 2: order?")
+  tab.click(css(".moves li:nth-child(2) .move"))
+  wait(10s)
+  expect tab.value("Moves made") == "2" and chosen_badge(tab) == "Move 2: other way?"
+}
+
+test "by step, an exchange is still replayed whole, and the full replay still waits after a move" {
+  tab = snail_with_five_slips()
+  open_tab("/").click("By step")
+  tab.click("Move 1: order?")
+  wait(10s)
+  expect tab.value("Moves made") == "2"
+  tab.click("See the replay")
+  wait(10s)
+  expect tab.value("Moves made") == "1"
+}
+
+test "an exchange is named whichever twin goes where" {
+  (one, other) = each((("A4", "left"), ("C4", "right")), (("C4", "right"), ("A4", "left")))
+  tab = review_of(whale, [
+    ("fish", one.0, one.1),
+    ("fish 2", other.0, other.1),
+    ("bee", "D1", "left"),
+  ])
+  expect verdict_on(tab)[1] == "Exchanging moves 1 and 2 gives exactly your answer."
+  expect badges(tab) == ["order?", "", ""]
+}
+
+test "a right answer isn't told of an exchange that gives it too" {
+  tab = review_of(whale, [("fish", "A3", "up"), ("fish 2", "D4", "up"), ("bee", "D1", "left")])
+  expect verdict_on(tab)
+    == ["Every piece in its place", "You followed the sheet through every move."]
+  expect badges(tab) == ["", "", ""]
 }

@@ -48,13 +48,18 @@ pub fn explanation(verdict: Verdict) -> Text {
 }
 
 fn blame(mistake: Mistake, slips: [Slip]) -> Text? {
-  numbers = moves_blamed(slips, mistake).map(at => "{at + 1}").join(" or ")
-  if numbers.is_empty() { return none }
+  blamed = moves_blamed(slips, mistake)
+  if blamed.is_empty() { return none }
+  numbers = blamed.map(at => "{at + 1}").join(" or ")
   opening = match mistake {
     :skipped => "Leaving out move {numbers}"
     :other_way => "Making move {numbers} the other way"
     :flipped => "Taking move {numbers} for a flip"
     :whole_sheet => "Making move {numbers} on the whole sheet"
+    :exchanged => {
+      pairs = blamed.map(at => "{at + 1} and {at + 2}").join(", or ")
+      "Exchanging moves {pairs}" + if blamed.size > 1 { "," } else { "" }
+    }
   }
 
   "{opening} gives exactly your answer."
@@ -65,18 +70,21 @@ pub table badge_text(mistake: Mistake) -> Str {
   :other_way   => "other way?"
   :flipped     => "flipped?"
   :whole_sheet => "whole sheet?"
+  :exchanged   => "order?"
 }
 
-// What the replay says as the ghosts make their slip.
-pub fn parting(slip: Slip) -> Text {
+// What the replay says as the ghosts make their slip, while the sheet makes the move at `at`.
+pub fn parting(slip: Slip, at: Int) -> Text {
   doing = match slip.mistake {
     :skipped => "the sheet moves, but your picture may have stayed put"
     :other_way => "your picture may have gone the other way"
     :flipped => "the halves swap, but your picture may have flipped"
     :whole_sheet => "one panel moves, but you may have moved the whole sheet"
+    :exchanged if at == slip.at => "your picture may have made move {slip.at + 2} first"
+    :exchanged => "your picture may have made move {slip.at + 1} only now"
   }
 
-  "Move {slip.at + 1}: {doing}."
+  "Move {at + 1}: {doing}."
 }
 
 pub fn remark(finding: Finding) -> Text {

@@ -10,12 +10,15 @@ table telltale(mistake: Mistake) -> Str {
   :other_way   => "the other way"
   :flipped     => "for a flip"
   :whole_sheet => "on the whole sheet"
+  :exchanged   => "Exchanging"
 }
 
 // The move numbers in those sentences of `text` that have this phrase.
 fn numbers_in(text: Str, phrase: Str) -> List<Int> {
   sentences = text.split('.').list().filter(sentence => sentence.contains(phrase))
-  sentences.flat_map(sentence => sentence.words().list().filter_map(word => word.to_int()))
+  sentences.flat_map(
+    sentence => sentence.replace(",", "").words().list().filter_map(word => word.to_int())
+  )
 }
 
 // A plain model of where the pieces land after one mistake, or none if that move has no such one.
@@ -27,10 +30,15 @@ fn answer_with(puzzle: Puzzle, mistake: Mistake, at: Int) -> List<Piece>? {
     (:flipped, :swap(way)) => [:flip(:whole, way)]
     (:whole_sheet, :flip(panel, way)) if panel != :whole => [:flip(:whole, way)]
     (:whole_sheet, :turn(panel, spin)) if panel != :whole => [:turn(:whole, spin)]
+    (:exchanged, move) => [try moves.get(at + 1), move]
     else => return none
   }
 
-  carry_all(puzzle.design.pieces, moves[..at] + stand_in + moves[at + 1..], side)
+  carry_all(
+    puzzle.design.pieces,
+    moves[..at] + stand_in + moves[at + max(1, stand_in.size)..],
+    side,
+  )
 }
 
 fn numbers_giving(answer: [Piece], answers: [List<Piece>?]) -> List<Int> {
@@ -54,7 +62,9 @@ test "the review's sentences name just the moves that give the answer, each for 
         is_right = look_alike(answer, puzzle.solution)
         for i, mistake in Mistake.all {
           named = numbers_in(text, telltale(mistake))
-          expect named == if is_right { [] } else { numbers_giving(answer, by_sort[i]) }
+          giving = numbers_giving(answer, by_sort[i])
+          expected = if mistake == :exchanged { giving.flat_map(n => [n, n + 1]) } else { giving }
+          expect named == if is_right { [] } else { expected }
           if 0 < named.size < numbers_in(text, "gives exactly").size {
             named_with_another.add(mistake)
           }
@@ -64,7 +74,7 @@ test "the review's sentences name just the moves that give the answer, each for 
   }
 
   // Such answers are rare, and they're the ones in which a slip could go under the wrong sort.
-  expect named_with_another.has(:skipped) and named_with_another.has(:other_way)
+  expect [Mistake.skipped, :other_way, :exchanged].all(sort => named_with_another.has(sort))
 }
 
 test "each panel is called by its own name" {

@@ -17,7 +17,12 @@ test "ghosts part from the pieces at the slip, and end on an answer that's blame
     if is_harmless { expect mistake is not :skipped | :other_way }
     for made in 0..=puzzle.moves.size {
       real = carry_all(puzzle.design.pieces, puzzle.moves[..made], level.side)
-      expect look_alike(ghosts.after(made), real) == (made <= at or is_harmless)
+      if mistake == :exchanged and made == at + 1 {
+        later_first = puzzle.moves[..at] + [puzzle.moves[at + 1]]
+        expect ghosts.after(made) == carry_all(puzzle.design.pieces, later_first, level.side)
+      } else {
+        expect look_alike(ghosts.after(made), real) == (made <= at or is_harmless)
+      }
     }
 
     expect judge(puzzle, ghosts.after(puzzle.moves.size)).slips().has(slip) != is_harmless

@@ -27,8 +27,11 @@ test "a skip that explains only part of the answer isn't named" {
 }
 
 test "when several slips give the answer, all are named" {
-  expect judge_flip_and_turn([piece(:fish, "B1", :down), piece(:bird, "D2", :left)])
-    == :slipped([Slip { at: 0, mistake: :other_way }, Slip { at: 1, mistake: :other_way }])
+  expect judge_flip_and_turn([piece(:fish, "B1", :down), piece(:bird, "D2", :left)]) == :slipped([
+    Slip { at: 0, mistake: :other_way },
+    Slip { at: 1, mistake: :other_way },
+    Slip { at: 0, mistake: :exchanged },
+  ])
   expect judge(puzzle_of(fish_and_bird, [turn, turn]), carry_all(fish_and_bird, [turn], 4))
     == :slipped([Slip { at: 0, mistake: :skipped }, Slip { at: 1, mistake: :skipped }])
 }

@@ -13,12 +13,14 @@ pub type Mistake =
   | other_way
   | flipped      // A swap was taken for a flip.
   | whole_sheet  // One panel's move was made on all of the sheet.
+  | exchanged    // This move and the next were made in the opposite order.
 
 pub fn Slip.is_possible_in(self, moves: [Move]) -> Bool {
   claim result
     == (0 <= @at < moves.size and match (@mistake, moves[@at]) {
       (:skipped | :other_way, _) => true
       (:flipped, :swap(_)) => true
+      (:exchanged, _) => @at + 1 < moves.size
       (:whole_sheet, :flip(panel, _)) => panel != :whole
       (:whole_sheet, :turn(panel, _)) => panel != :whole
       else => false
@@ -29,7 +31,13 @@ pub fn Slip.is_possible_in(self, moves: [Move]) -> Bool {
     :skipped | :other_way => true
     :flipped => move is :swap(_)
     :whole_sheet => move.panel() != :whole
+    :exchanged => @end() <= moves.size
   }
+}
+
+// How many moves have been made by the time that the slip is over.
+pub fn Slip.end(self) -> Int {
+  @at + if @mistake == :exchanged { 2 } else { 1 }
 }
 
 // What the player's mental picture does while the sheet makes one move.
@@ -51,6 +59,7 @@ pub fn Slip.applied_to(self, moves: [Move]) -> List<Step> {
     :skipped => steps[@at] = :stay
     :other_way => steps[@at] = :make(moves[@at].other_way())
     :flipped | :whole_sheet => steps[@at] = :make(uncut(moves[@at]))
+    :exchanged => steps.swap(@at, @at + 1)
   }
 
   steps
@@ -99,6 +108,10 @@ spec fn Slip.sends(self, start: Spot, moves: [Move], side: Side) -> Spot {
   require @is_possible_in(moves)
 
   (move, spot) = (moves[@at], carried(start, moves[..@at], side))
+  if @mistake == :exchanged {
+    return carried(move.carry(moves[@at + 1].carry(spot, side), side), moves[@at + 2..], side)
+  }
+
   astray = match (@mistake, move) {
     (:other_way, _) => move.other_way().carry(spot, side)
     (:flipped, :swap(way)) => Move.flip(:whole, way).carry(spot, side)

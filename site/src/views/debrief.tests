@@ -51,7 +51,9 @@ test "no move is named when one direction differs from what skipping it gives" {
 
 test "two slips that give the same answer are both named" {
   tab = after_answering(("B1", "down"), ("D2", "left"))
-  expect verdict_on(tab)[1] == "Making move 1 or 2 the other way gives exactly your answer."
+  expect verdict_on(tab)[1]
+    == "Making move 1 or 2 the other way gives exactly your answer. "
+      + "Exchanging moves 1 and 2 gives exactly your answer."
 }
 
 test "slips of both kinds are each named as their own kind" {
