@@ -1,6 +1,6 @@
 // Each sort of slip, from the review's sentence to what the ghosts do, with answers worked by hand.
 import test_tabs { BrowserTab, css, open_tab, wait }
-import ./playing { captions, chosen_badge, pieces_in, review_of, verdict_on }
+import ./playing { captions, chosen_badge, pieces_in, review_of, teapot, verdict_on }
 
 with test_tabs
 
@@ -27,6 +27,56 @@ fn badges(tab: BrowserTab) -> List<Text> {
 fn fish_after(tab: BrowserTab, made: Int) -> List<Text> {
   tab.type("Moves made", "{made}")
   [".real", ".ghosts"].map(layer => pieces_in(tab, layer)[0])
+}
+
+test "tips that weren't turned are named, and the ghost reaches its cell pointing as it did" {
+  tab = review_of(teapot, [("fish", "C4", "down"), ("bird", "A3", "right")])
+  expect verdict_on(tab)[1] == "Not turning the tips in move 1 gives exactly your answer."
+  expect badges(tab) == ["tips?", ""]
+  expect fish_after(tab, 1) == ["fish on D2, pointing left", "fish on D2, pointing right"]
+  expect captions(tab, ["0.5"])
+    == ["Move 1: your pieces may have traveled without turning their tips."]
+}
+
+test "an answer that takes two slips is blamed on neither" {
+  tab = review_of(teapot, [("fish", "C4", "right"), ("bird", "A3", "up")])
+  expect verdict_on(tab) == ["Not quite", "No single slip gives your whole answer."]
+  expect badges(tab) == ["", ""]
+}
+
+test "tips that weren't turned on one panel are named" {
+  tab = review_of(mountain, [("fish", "E2", "down"), ("bird", "A2", "up"), ("leaf", "D4", "left")])
+  expect verdict_on(tab)[1] == "Not turning the tips in move 2 gives exactly your answer."
+}
+
+test "a link in which a slip of the tips gives the solution still opens, and can be solved" {
+  tab = review_of("teapot.fish-A2-up~bird-B4-down.flip-whole-left_right~turn-whole-clockwise", [
+    ("fish", "C4", "right"), ("bird", "A3", "left"),
+  ])
+
+  expect verdict_on(tab)[0] == "Every piece in its place" and badges(tab) == ["", ""]
+}
+
+test "in a real browser, a ghost whose tip isn't turned stays with its piece, and keeps its shape" {
+  set_time_limit(2m)
+  (move, cell, facing) = each(
+    ("flip-whole-left_right", "F1", "right"),
+    ("flip-left-top_bottom", "A6", "up"),
+    ("turn-top_left-clockwise", "C1", "up"),
+  )
+
+  tab = review_of("mountain.leaf-A1-{facing}.{move}", [("leaf", cell, facing)])
+  at_rest = tab.bounding_box(css(".ghosts .body"))
+  for moment in ["0.2", "0.5", "0.6", "0.75", "0.95"] {
+    tab.type("Moves made", moment)
+    (ghost, real) = (tab.bounding_box(css(".ghosts .body")), tab.bounding_box(css(".real .body")))
+    expect (ghost.width - at_rest.width).hypot(ghost.height - at_rest.height) < 0.1
+
+    // A drop is longer toward its tip, so two that point different ways differ a little in center.
+    across = ghost.x + ghost.width / 2.0 - real.x - real.width / 2.0
+    down = ghost.y + ghost.height / 2.0 - real.y - real.height / 2.0
+    expect across.hypot(down) < at_rest.width / 10.0
+  }
 }
 
 test "a swap that was taken for a flip is named, and the ghosts flip" {

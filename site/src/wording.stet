@@ -54,6 +54,7 @@ fn blame(mistake: Mistake, slips: [Slip]) -> Text? {
   opening = match mistake {
     :skipped => "Leaving out move {numbers}"
     :other_way => "Making move {numbers} the other way"
+    :tips => "Not turning the tips in move {numbers}"
     :flipped => "Taking move {numbers} for a flip"
     :whole_sheet => "Making move {numbers} on the whole sheet"
     :exchanged => {
@@ -68,6 +69,7 @@ fn blame(mistake: Mistake, slips: [Slip]) -> Text? {
 pub table badge_text(mistake: Mistake) -> Str {
   :skipped     => "skipped?"
   :other_way   => "other way?"
+  :tips        => "tips?"
   :flipped     => "flipped?"
   :whole_sheet => "whole sheet?"
   :exchanged   => "order?"
@@ -78,6 +80,7 @@ pub fn parting(slip: Slip, at: Int) -> Text {
   doing = match slip.mistake {
     :skipped => "the sheet moves, but your picture may have stayed put"
     :other_way => "your picture may have gone the other way"
+    :tips => "your pieces may have traveled without turning their tips"
     :flipped => "the halves swap, but your picture may have flipped"
     :whole_sheet => "one panel moves, but you may have moved the whole sheet"
     :exchanged if at == slip.at => "your picture may have made move {slip.at + 2} first"

@@ -8,6 +8,7 @@ import ./rules/review { judge }
 table telltale(mistake: Mistake) -> Str {
   :skipped     => "Leaving out"
   :other_way   => "the other way"
+  :tips        => "Not turning the tips"
   :flipped     => "for a flip"
   :whole_sheet => "on the whole sheet"
   :exchanged   => "Exchanging"
@@ -24,6 +25,12 @@ fn numbers_in(text: Str, phrase: Str) -> List<Int> {
 // A plain model of where the pieces land after one mistake, or none if that move has no such one.
 fn answer_with(puzzle: Puzzle, mistake: Mistake, at: Int) -> List<Piece>? {
   (moves, side) = (puzzle.moves, puzzle.design.side)
+  if mistake == :tips and moves[at] is not :swap(_) {
+    var pieces = carry_all(puzzle.design.pieces, moves[..at], side)
+    for edit piece in pieces { piece.spot.cell = piece.after(moves[at], side).spot.cell }
+    return carry_all(pieces, moves[at + 1..], side)
+  }
+
   stand_in: List<Move> = match (mistake, moves[at]) {
     (:skipped, _) => []
     (:other_way, move) => [move.other_way()]

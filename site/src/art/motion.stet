@@ -47,6 +47,22 @@ pub data Pose {
   height: F64 = 0.0,
 }
 
+// How far above the board the eye is, which sets the perspective of a flip.
+pub const eye_height = 320.0
+
+// How far from its place on the board a cell's center is seen, on a panel that has this pose.
+pub fn Pose.shift_of(self, cell: Cell, side: Side) -> (F64, F64) {
+  from_x = (F64(cell.column) + 0.5) * 100.0 / F64(side) - @pivot_x
+  from_y = (F64(cell.row) + 0.5) * 100.0 / F64(side) - @pivot_y
+  (spin, tilt_x, tilt_y) = (@spin * pi / 180.0, @tilt_x * pi / 180.0, @tilt_y * pi / 180.0)
+  (x, y) = (from_x * spin.cos() - from_y * spin.sin(), from_x * spin.sin() + from_y * spin.cos())
+
+  // A panel only tilts one way at a time, and the edge that rises looks larger.
+  rise = y * tilt_x.sin() - x * tilt_y.sin()
+  zoom = @scale * eye_height / (eye_height - rise)
+  (@slide_x + zoom * x * tilt_y.cos() - from_x, @slide_y + zoom * y * tilt_x.cos() - from_y)
+}
+
 pub fn Pose.shows_other_side(self) -> Bool { @tilt_x + @tilt_y > 90.0 }
 
 // A panel is darkest when it's seen edge on.

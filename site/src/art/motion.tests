@@ -29,6 +29,10 @@ test "what the player watches takes each tile to where the rules put it" (
     (first, last) = (part.pose(move, travel_at(0.0), side), part.pose(move, travel_at(1.0), side))
     expect are_close(drawn_at(first, tip_of(spot, side)), tip_of(spot, side))
     expect are_close(drawn_at(last, tip_of(spot, side)), tip_of(move.carry(spot, side), side))
+    (landed, percent) = (move.carry(spot, side).cell, 100.0 / F64(side))
+    way = (F64(landed.column - cell.column) * percent, F64(landed.row - cell.row) * percent)
+    expect are_close(first.shift_of(cell, side), (0.0, 0.0))
+    expect are_close(last.shift_of(cell, side), way)
     expect last.shows_other_side() == (move is :flip(_, _) and move.lifts(cell, side))
   }
 }

@@ -11,6 +11,7 @@ pub data Slip { at: Int, mistake: Mistake }
 pub type Mistake =
   | skipped
   | other_way
+  | tips         // The pieces reached their cells, but each pointed as it did before.
   | flipped      // A swap was taken for a flip.
   | whole_sheet  // One panel's move was made on all of the sheet.
   | exchanged    // This move and the next were made in the opposite order.
@@ -19,6 +20,7 @@ pub fn Slip.is_possible_in(self, moves: [Move]) -> Bool {
   claim result
     == (0 <= @at < moves.size and match (@mistake, moves[@at]) {
       (:skipped | :other_way, _) => true
+      (:tips, :flip(_, _) | :turn(_, _)) => true
       (:flipped, :swap(_)) => true
       (:exchanged, _) => @at + 1 < moves.size
       (:whole_sheet, :flip(panel, _)) => panel != :whole
@@ -29,6 +31,7 @@ pub fn Slip.is_possible_in(self, moves: [Move]) -> Bool {
   move = moves.get(@at) else return false
   match @mistake {
     :skipped | :other_way => true
+    :tips => move is not :swap(_)
     :flipped => move is :swap(_)
     :whole_sheet => move.panel() != :whole
     :exchanged => @end() <= moves.size
@@ -41,12 +44,13 @@ pub fn Slip.end(self) -> Int {
 }
 
 // What the player's mental picture does while the sheet makes one move.
-pub type Step = stay | make(Move)
+pub type Step = stay | make(Move) | make_unturned(Move)
 
 pub fn Step.carry(self, spot: Spot, side: Side) -> Spot {
   match self {
     :stay => spot
     :make(move) => move.carry(spot, side)
+    :make_unturned(move) => Spot { ..spot, cell: move.carry(spot, side).cell }
   }
 }
 
@@ -58,6 +62,7 @@ pub fn Slip.applied_to(self, moves: [Move]) -> List<Step> {
   match @mistake {
     :skipped => steps[@at] = :stay
     :other_way => steps[@at] = :make(moves[@at].other_way())
+    :tips => steps[@at] = :make_unturned(moves[@at])
     :flipped | :whole_sheet => steps[@at] = :make(uncut(moves[@at]))
     :exchanged => steps.swap(@at, @at + 1)
   }
@@ -114,6 +119,7 @@ spec fn Slip.sends(self, start: Spot, moves: [Move], side: Side) -> Spot {
 
   astray = match (@mistake, move) {
     (:other_way, _) => move.other_way().carry(spot, side)
+    (:tips, _) => Spot { cell: move.carry(spot, side).cell, facing: spot.facing }
     (:flipped, :swap(way)) => Move.flip(:whole, way).carry(spot, side)
     (:whole_sheet, :flip(_, way)) => Move.flip(:whole, way).carry(spot, side)
     (:whole_sheet, :turn(_, spin)) => Move.turn(:whole, spin).carry(spot, side)

@@ -1,6 +1,6 @@
 // The layers that are stacked on the board. Each shows the moment that the playhead is at.
 import ../art/layout { board_size }
-import ../art/motion { Part }
+import ../art/motion { Part, parts_for }
 import ../game
 import ../playback
 import ../replay
@@ -64,6 +64,7 @@ view MentalPicture() {
     match step {
       :stay => <Pieces pieces={pieces} move={none}/>
       :make(move) => <Pieces pieces={pieces} move={move}/>
+      :make_unturned(move) => <UnturnedPieces pieces={pieces} move={move}/>
     }
   </div>
 }
@@ -76,4 +77,18 @@ view Pieces(pieces: List<Piece>, move: Move?) {
       }
     }
   </Panels>
+}
+
+// These go wherever their panel takes them, but don't turn or tilt with it.
+view UnturnedPieces(pieces: List<Piece>, move: Move) {
+  for part in parts_for(move) {
+    pose = part.pose(move, playback.travel, @side)
+    for i, piece in pieces key i {
+      if not part.has(piece.spot.cell, move, @side) { continue }
+      (x, y) = pose.shift_of(piece.spot.cell, @side)
+      <svg class="layer" viewBox="0 0 {board_size} {board_size}" style.transform="translate({x}%, {y}%)">
+        <PieceOnBoard piece={piece} side={@side}/>
+      </svg>
+    }
+  }
 }
