@@ -74,6 +74,9 @@ task advance {
 pub fn seconds_between(frame: F64, later: F64) -> F64 { min(later - frame, 100.0) / 1000.0 }
 
 fn move_playhead(distance: F64) {
-  if @pace == :stepwise and not @runs_through { @destination = min(@destination, @time.floor() + 1.0) }
+  if @pace == :stepwise and not @runs_through {
+    @destination = min(@destination, @time.floor() + 1.0)
+  }
+
   @time = @destination.clamp(@time - distance, @time + distance)
 }

@@ -17,6 +17,10 @@ pub live ghosts = if @slip is some(slip) {
   Ghosts.traced_back(game.answer, game.puzzle)
 }
 
+// Ghosts whose tips weren't turned never leave the real pieces' cells, so they'd be hidden under
+// them.
+pub live are_ghosts_on_top = @slip?.mistake == :tips
+
 pub live is_rewound = playback.moves_made < game.move_count
 
 pub fn slips_at(at: Int) -> List<Slip> { game.verdict.slips().filter(it => it.at == at) }

@@ -16,6 +16,12 @@ const lighthouse = "lighthouse.fish-A2-right~bird-B4-up"
 const mountain =
   "mountain.fish-B2-right~bird-A5-up~leaf-D3-down" + ".turn-middle-clockwise~flip-left-top_bottom"
 
+fn fish_with_four_badges() -> BrowserTab {
+  review_of("mountain.fish-B2-down.flip-top_left-top_bottom~flip-middle-top_bottom", [
+    ("fish", "B5", "up"),
+  ])
+}
+
 // Each move's badges.
 fn badges(tab: BrowserTab) -> List<Text> {
   List.filled_by(tab.count(css(".moves li")), i => {
@@ -36,6 +42,24 @@ test "tips that weren't turned are named, and the ghost reaches its cell pointin
   expect fish_after(tab, 1) == ["fish on D2, pointing left", "fish on D2, pointing right"]
   expect captions(tab, ["0.5"])
     == ["Move 1: your pieces may have traveled without turning their tips."]
+}
+
+test "ghosts are drawn over the pieces, with a bold tip, just while they make a slip of the tips" {
+  tab = fish_with_four_badges()
+  expect tab.count(css(".ghosts ~ .real")) == 1 and not tab.is_visible(css(".ghosts .tip"))
+  tab.click("Move 1: tips?")
+  expect tab.count(css(".real ~ .ghosts")) == 1 and tab.is_visible(css(".ghosts .tip"))
+  expect tab.count(css(".ghosts")) == 1 and not tab.is_visible(css(".real .tip"))
+}
+
+test "four badges on one move come in order, and fit a small phone" {
+  set_time_limit(2m)
+  tab = fish_with_four_badges()
+  tab.resize(320, 640)
+  expect badges(tab) == ["skipped? other way? tips? order?", "tips?"]
+  expect not tab.overflows_horizontally(css("html"))
+    and not tab.overflows_horizontally(css(".moves"))
+  expect tab.bounding_box(css(".moves li:first-child .move")).width > 200.0
 }
 
 test "an answer that takes two slips is blamed on neither" {

@@ -75,7 +75,10 @@ fn replay_caption() -> Text {
     return "This is how the mosaic landed."
   }
 
-  if replay.slip is some(slip) and slip.at < playback.moves_begun <= slip.end() { return parting(slip, playback.moves_begun - 1) }
+  if replay.slip is some(slip) and slip.at < playback.moves_begun <= slip.end() {
+    return parting(slip, playback.moves_begun - 1)
+  }
+
   if latest_move() is some(move) { return move }
   if game.verdict is :reoriented(_) | :unexplained {
     return "To land on your marks, they’d have had to start on the dashes."

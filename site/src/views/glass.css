@@ -18,3 +18,10 @@ path { stroke-linejoin: round; stroke-linecap: round }
 :global(.ghosts) .body { fill: #ffffffc4; stroke: var(--ink); stroke-width: 4.5; stroke-dasharray: 7 8 }
 :global(.ghosts) .emblem { fill: var(--ink); opacity: 0.6 }
 :global(.ghosts) .engraving { stroke: #fff }
+
+/* A ghost that's on top of its piece is just an outline, and its tip is dark to stand out from the glass. */
+.tip { display: none }
+:global(.on-top) .tip { display: inline; fill: #1c1a1f; stroke: #fff; stroke-width: 3 }
+:global(.on-top) .rim { stroke-width: 6 }
+:global(.on-top) .body { fill: none }
+:global(.on-top) :is(.emblem, .engraving) { display: none }

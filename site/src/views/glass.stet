@@ -5,6 +5,7 @@ import ../rules/pieces { Kind, Piece }
 import ../wording { piece_name }
 
 const drop = "M0 -46 L26 -15.4 A34 34 0 1 1 -26 -15.4 Z"
+const tip = "M0 -53 L20 -24 L0 -30 L-20 -24 Z"
 
 // Every emblem is its own mirror image, so a piece's direction is all that a flip can change.
 table emblem(kind: Kind) -> Str {
@@ -28,6 +29,7 @@ view Glass(kind: Kind) {
     <path class="body" d={drop}/>
     <path class="emblem" d={emblem(kind)}/>
     <path class="engraving" d={engraving(kind)}/>
+    <path class="tip" d={tip}/>
   </g>
 }
 

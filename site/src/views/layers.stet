@@ -32,7 +32,7 @@ pub view BareStones() {
   </svg>
 }
 
-// The stones, and then the glass. In a replay, see-through paper and the ghosts come between.
+// The stones, and then the glass. In a replay, see-through paper and most ghosts come between.
 pub view Mosaic() {
   live is_replaying = game.stage == :reviewing and replay.is_rewound
 
@@ -46,13 +46,14 @@ pub view Mosaic() {
       }
     }
   </Panels>
-  if replay.has_ghosts { <MentalPicture/> }
+  if replay.has_ghosts and not replay.are_ghosts_on_top { <MentalPicture/> }
   <div class="layer real" role="group" aria-label="The pieces">
     <Pieces
       pieces={carry_all(game.puzzle.design.pieces, game.moves_made, @side)}
       move={game.move_under_way}
     />
   </div>
+  if replay.has_ghosts and replay.are_ghosts_on_top { <MentalPicture/> }
 }
 
 view MentalPicture() {
@@ -60,7 +61,12 @@ view MentalPicture() {
   pieces = replay.ghosts.after(made)
   step: Step = if game.move_under_way is none { :stay } else { replay.ghosts.step(made) }
 
-  <div class="layer ghosts" role="group" aria-label="Your mental picture">
+  <div
+    class="layer ghosts"
+    class.on-top={replay.are_ghosts_on_top}
+    role="group"
+    aria-label="Your mental picture"
+  >
     match step {
       :stay => <Pieces pieces={pieces} move={none}/>
       :make(move) => <Pieces pieces={pieces} move={move}/>
@@ -86,7 +92,11 @@ view UnturnedPieces(pieces: List<Piece>, move: Move) {
     for i, piece in pieces key i {
       if not part.has(piece.spot.cell, move, @side) { continue }
       (x, y) = pose.shift_of(piece.spot.cell, @side)
-      <svg class="layer" viewBox="0 0 {board_size} {board_size}" style.transform="translate({x}%, {y}%)">
+      <svg
+        class="layer"
+        viewBox="0 0 {board_size} {board_size}"
+        style.transform="translate({x}%, {y}%)"
+      >
         <PieceOnBoard piece={piece} side={@side}/>
       </svg>
     }

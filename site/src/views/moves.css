@@ -9,9 +9,9 @@
 
 /* Badges that don't fit beside their move go under it. */
 .moves > li:has(.entry)::before { align-self: start; line-height: 2.15rem }
-.entry { display: flex; flex: 1; flex-wrap: wrap; align-items: center; justify-content: end; column-gap: 0.5rem }
-.move { display: flex; flex: 1 1 12rem; align-items: center; gap: 0.7rem; min-height: 2.15rem; text-align: start }
-.slips { display: flex; flex-wrap: wrap; justify-content: end; gap: 0.3rem; padding-block: 0.2rem }
+.entry { display: flex; flex: 1; flex-wrap: wrap; align-items: center; column-gap: 0.5rem }
+.move { display: flex; flex: 1 1 12rem; align-items: center; justify-content: start; gap: 0.7rem; min-height: 2.15rem; text-align: start }
+.slips { display: flex; flex-wrap: wrap; gap: 0.3rem; padding-block: 0.2rem }
 
 /* The chosen badge is solid and the others are dashed, so it doesn't take color to tell them apart. */
 .badge {
@@ -22,6 +22,7 @@
   border: 1px dashed var(--ink);
   border-radius: 1rem;
   box-shadow: none;
+  font-size: 0.8rem;
   color: var(--ink);
   background: none;
 }
