@@ -85,6 +85,19 @@ test "on every mosaic, the glass stays on its stones, and the ghosts part at the
   }
 }
 
+test "on the largest mosaic, the ghosts make each of the other sorts of slip" {
+  set_time_limit(2m)
+  puzzle = Level.rooster.deal(1)
+  mistake = each(Mistake.tips, Mistake.flipped, Mistake.whole_sheet, Mistake.exchanged)
+  slips = List.filled_by(puzzle.moves.size, at => Slip { at, mistake })
+  harmful = slips.first_where(slip => {
+    slip.is_possible_in(puzzle.moves)
+      and follow(puzzle.design.pieces, slip.applied_to(puzzle.moves), 6) != puzzle.solution
+  })
+
+  play_with_slip(:rooster, puzzle, harmful else panic("no such slip gives a wrong answer"))
+}
+
 test "partway through any move, every tile and piece is drawn once" {
   puzzle = Level.rooster.deal(1)
   tab = open_puzzle(spell(:rooster, puzzle))
