@@ -70,6 +70,7 @@ test "the review's sentences name just the moves that give the answer, each for 
         for i, mistake in Mistake.all {
           named = numbers_in(text, telltale(mistake))
           giving = numbers_giving(answer, by_sort[i])
+          if is_right and level != :sailboat and mistake != :exchanged { expect giving == [] }
           expected = if mistake == :exchanged { giving.flat_map(n => [n, n + 1]) } else { giving }
           expect named == if is_right { [] } else { expected }
           if 0 < named.size < numbers_in(text, "gives exactly").size {

@@ -14,7 +14,10 @@ test "ghosts part from the pieces at the slip, and end on an answer that's blame
     if not slip.is_possible_in(puzzle.moves) { continue }
     ghosts = Ghosts.making(slip, puzzle)
     is_harmless = look_alike(ghosts.after(puzzle.moves.size), puzzle.solution)
-    if is_harmless { expect mistake is not :skipped | :other_way }
+    if is_harmless {
+      expect mistake == :exchanged or (level == :sailboat and mistake == :tips)
+    }
+
     for made in 0..=puzzle.moves.size {
       real = carry_all(puzzle.design.pieces, puzzle.moves[..made], level.side)
       if mistake == :exchanged and made == at + 1 {

@@ -1,11 +1,13 @@
 // The eight mosaics, and how a fresh puzzle is dealt for each. The dealer only proposes. Whether a
-// design or a puzzle is fair is for `Design.of` and `Puzzle.of` to say.
+// design or a puzzle is fair is for `Design.of` and `Puzzle.of` to say, and `Level.may_deal` asks
+// more of one that can earn a star.
 import random { Rng }
 import ./design { Design }
 import ./grid { Facing, Side, Spot, all_cells }
 import ./moves { Move, Panel, Spin, Square, Way }
 import ./pieces { Kind, Piece }
 import ./puzzle { Puzzle }
+import ./slips { Slip, slips_leading_to }
 
 pub table Level | title: Str       | side: Side | lesson: Str {
   sailboat      | "The Sailboat"   | 4          | "One piece and one flip."
@@ -53,11 +55,36 @@ const most_tries = 3000
 pub fn Level.deal(self, seed: Int) -> Puzzle {
   claim result.design.side == @side
 
+  // From The Teapot on, the only slip that can still give the solution is an exchange.
+  claim every slip: Slip {
+    if self != :sailboat and slip.gives(result.design, result.moves, result.solution) {
+      slip.mistake == :exchanged
+    }
+  }
+
   var rng = random.new(seed)
   loop {
     design = Design.of(scatter(@kinds(), @side, edit rng), @side) else continue
-    if Puzzle.of(design, @draw_moves(edit rng)) is some(puzzle) { return puzzle }
+    if Puzzle.of(design, @draw_moves(edit rng)) is some(puzzle) and @may_deal(puzzle) {
+      return puzzle
+    }
   }
+}
+
+// A star should mean that the moves were followed. The Sailboat is let off, so that it also teaches
+// that a tip along the hinge stays as it is.
+fn Level.may_deal(self, puzzle: Puzzle) -> Bool {
+  claim result
+    == (self == :sailboat
+      or (every slip: Slip {
+        if slip.mistake is :tips | :flipped | :whole_sheet {
+          not slip.gives(puzzle.design, puzzle.moves, puzzle.solution)
+        }
+      }))
+
+  if self == :sailboat { return true }
+  slips_leading_to(puzzle.design, puzzle.moves, puzzle.solution, [:tips, :flipped, :whole_sheet])
+    .is_empty()
 }
 
 // This level's sorts of move, on a design of the player's own.

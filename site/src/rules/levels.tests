@@ -1,4 +1,4 @@
-import ./helpers { piece }
+import ./helpers { mirror, piece, puzzle_of, topple, turn }
 import ./review { judge }
 
 test "every level deals its own pieces and number of moves" (level: Level, seed: Int) {
@@ -47,6 +47,32 @@ test "a level isn't the same puzzle each time" {
 test "no move is undone by the one after it" (level: Level, seed: Int) {
   moves = level.deal(seed).moves
   for i in 1..moves.size { expect moves[i] != moves[i - 1].undoing() }
+}
+
+test "a puzzle that can be won without turning the tips isn't dealt, but one with an exchange is" {
+  along_the_hinge = [piece(:fish, "A2", :up), piece(:bird, "B4", :down)]
+  expect not Level.teapot.may_deal(puzzle_of(along_the_hinge, [mirror, turn]))
+  expect Level.teapot.may_deal(puzzle_of(along_the_hinge, [topple, turn]))
+
+  twins = [piece(:fish, "A1", :right), piece(:fish, "C2", :down), piece(:bee, "B4", :left)]
+  expect Level.whale.may_deal(puzzle_of(twins, [
+    :turn(:top_left, :clockwise),
+    :swap(:left_right),
+    topple,
+  ]))
+}
+
+test "The Sailboat's fish points along the hinge in some deals, and across it in others" {
+  deals = List.filled_by(100, seed => Level.sailboat.deal(seed))
+  along = deals.count(it => it.solution[0].spot.facing == it.design.pieces[0].spot.facing)
+  expect 25 <= along <= 75
+}
+
+test "a design of the player's own is played even if every puzzle on it forgives a slip" {
+  // A lone piece in the middle goes the same way whether the middle turns, or the whole sheet.
+  design = Design.of([piece(:bee, "C3", :left)], 6) else panic("the design was rejected")
+  puzzle = Level.mountain.deal_on(design, 1) else panic("no moves were found")
+  expect not Level.mountain.may_deal(puzzle)
 }
 
 test "moves are found for a lone piece of the player's own, wherever it lies" {
