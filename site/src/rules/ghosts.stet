@@ -3,7 +3,7 @@ import ./grid { Side }
 import ./pieces { Piece, can_all_be_undone, carried, carry_all, look_alike }
 import ./puzzle { Puzzle }
 import ./review { judge }
-import ./slips { Slip, Step, follow }
+import ./slips { Slip, Step, follow, followed, follows_rightly, slips_as_named }
 
 // There's a step for each real move.
 pub type Ghosts { side: Side, start: List<Piece>, steps: List<Step> }
@@ -20,8 +20,17 @@ pub fn Ghosts.making(slip: Slip, puzzle: Puzzle) -> Ghosts {
 
   claim result.after(puzzle.moves.size) == slip.outcome(puzzle.design, puzzle.moves)
 
-  steps = slip.applied_to(puzzle.moves)
-  Ghosts { side: puzzle.design.side, start: puzzle.design.pieces, steps }
+  (side, steps) = (puzzle.design.side, slip.applied_to(puzzle.moves))
+  prove every made in 0..=slip.at {
+    every piece in puzzle.design.pieces {
+      followed(piece.spot, steps[..made], side) == carried(piece.spot, puzzle.moves[..made], side)
+    }
+  } by {
+    follows_rightly(piece.spot, steps, puzzle.moves, 0, made, side)
+  }
+
+  proof slips_as_named(slip, puzzle.design, puzzle.moves)
+  Ghosts { side, start: puzzle.design.pieces, steps }
 }
 
 // When no slip explains an answer, there's no telling where it went wrong. These ghosts make every
@@ -39,7 +48,14 @@ pub fn Ghosts.traced_back(answer: [Piece], puzzle: Puzzle) -> Ghosts {
     can_all_be_undone(piece.spot, puzzle.moves, undoing, side)
   }
 
-  Ghosts { side, start, steps: puzzle.moves.map(move => Step.make(move)) }
+  steps = puzzle.moves.map(move => Step.make(move))
+  prove every piece in start {
+    followed(piece.spot, steps, side) == carried(piece.spot, puzzle.moves, side)
+  } by {
+    follows_rightly(piece.spot, steps, puzzle.moves, 0, steps.size, side)
+  }
+
+  Ghosts { side, start, steps }
 }
 
 pub fn Ghosts.step(self, at: Size) -> Step {

@@ -80,21 +80,75 @@ fn uncut(move: Move) -> Move {
 
 // Where the pieces are once all the steps have been taken.
 pub fn follow(pieces: [Piece], steps: [Step], side: Side) -> List<Piece> {
+  claim result.size == pieces.size
+  claim every i, piece in pieces {
+    result[i].kind == piece.kind and result[i].spot == followed(piece.spot, steps, side)
+  }
+
   pieces.map(piece => Piece { kind: piece.kind, spot: follow_from(piece.spot, steps, side) })
 }
 
 fn follow_from(start: Spot, steps: [Step], side: Side) -> Spot {
+  claim result == followed(start, steps, side)
+
   var spot = start
   for step in steps { spot = step.carry(spot, side) }
   spot
+}
+
+// Each step is taken once, in order.
+pub spec fn followed(spot: Spot, steps: [Step], side: Side) -> Spot {
+  last = steps.last() else return spot
+  last.carry(followed(spot, steps[..steps.size - 1], side), side)
+}
+
+// Over a stretch in which the steps are the real moves, they lead where those moves do.
+pub proof fn follows_rightly(
+  spot: Spot,
+  steps: [Step],
+  moves: [Move],
+  from: Int,
+  to: Int,
+  side: Side,
+) {
+  require 0 <= from <= to <= moves.size and steps.size == moves.size
+  require every i in from..to { steps[i] == :make(moves[i]) }
+  claim followed(spot, steps[..to], side)
+    == carried(followed(spot, steps[..from], side), moves[from..to], side)
+
+  if from < to { follows_rightly(spot, steps, moves, from, to - 1, side) }
+}
+
+// The steps that the review tries, and that the ghosts take, end where the slip's name says.
+pub proof fn slips_as_named(slip: Slip, design: Design, moves: [Move]) {
+  require slip.is_possible_in(moves)
+  claim follow(design.pieces, slip.applied_to(moves), design.side) == slip.outcome(design, moves)
+
+  prove every piece in design.pieces {
+    followed(piece.spot, slip.applied_to(moves), design.side)
+      == slip.sends(piece.spot, moves, design.side)
+  } by {
+    sends_as_named(slip, piece.spot, moves, design.side)
+  }
+}
+
+proof fn sends_as_named(slip: Slip, spot: Spot, moves: [Move], side: Side) {
+  require slip.is_possible_in(moves)
+  claim followed(spot, slip.applied_to(moves), side) == slip.sends(spot, moves, side)
+
+  // The moves before the slip, and those after it, are followed rightly.
+  steps = slip.applied_to(moves)
+  follows_rightly(spot, steps, moves, 0, slip.at, side)
+  follows_rightly(spot, steps, moves, slip.end(), moves.size, side)
 }
 
 // Whether making this slip, and no other, leaves the pieces just as they are in `layout`.
 fn Slip.leads_to(self, design: Design, moves: [Move], layout: [Piece]) -> Bool {
   claim result == @gives(design, moves, layout)
 
-  @is_possible_in(moves)
-    and look_alike(follow(design.pieces, @applied_to(moves), design.side), layout)
+  if not @is_possible_in(moves) { return false }
+  proof slips_as_named(self, design, moves)
+  look_alike(follow(design.pieces, @applied_to(moves), design.side), layout)
 }
 
 // The claims' own account of the same thing, which knows nothing of steps.
