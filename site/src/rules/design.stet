@@ -179,6 +179,7 @@ pub proof fn has_one_way_up(design: Design, moves: [Move], spot: Spot) {
     prove every piece in pieces {
       net.sends(piece.spot, carried(piece.spot, moves, side), side)
     } by {
+      // What was shown above for one spot holds for each piece's.
       comes_to_a_symmetry(moves, piece.spot, side)
     }
 

@@ -26,6 +26,7 @@ pub fn Ghosts.making(slip: Slip, puzzle: Puzzle) -> Ghosts {
       followed(piece.spot, steps[..made], side) == carried(piece.spot, puzzle.moves[..made], side)
     }
   } by {
+    // Until the slip, the steps are the real moves.
     follows_rightly(piece.spot, steps, puzzle.moves, 0, made, side)
   }
 
