@@ -30,7 +30,7 @@ pub view MovesToReplay() {
         <div class="entry">
           <button class="plain move" data-tip="Replay move {i + 1}" on.click={replay.play_move(i)}>
             <MoveIcon move={move} side={game.level.side}/>
-            {move_name(move)}
+            <span class="name">{move_name(move)}</span>
           </button>
           slips = replay.slips_at(i)
           if not slips.is_empty() {
