@@ -9,12 +9,13 @@ import ./record { Standing }
 import ./rules/design { Design }
 import ./rules/levels { Level }
 import ./rules/puzzle { Puzzle }
+import ./rules/retry { Retry }
 import ./rules/review { judge }
 
 pub type Stage = designing | studying | gluing | watching | marking | peeling | reviewing
 
 // Only a puzzle that the page dealt counts toward the player's record.
-pub type Source = dealt | linked | homemade
+pub type Source = dealt | linked | homemade | retried
 
 pub var level = Level.sailboat
 pub var puzzle = Level.sailboat.deal(new_seed())
@@ -70,6 +71,8 @@ pub fn deal_on(design: Design) -> Bool {
   begin(@level, fresh, :homemade)
   true
 }
+
+pub fn try_again(retry: Retry) { begin(@level, retry.puzzle, :retried) }
 
 task open_page {
   if link.from_address() is some((linked_level, linked_puzzle)) {

@@ -61,6 +61,19 @@ test "a second look earns no star, and doesn't take one away" {
   }
 }
 
+test "another go doesn't count, even when it's the whole of a dealt puzzle" {
+  tab = open_tab("/")
+  mark_the_sailboat(tab, false)
+  tab.click(css(".cell.draggable"))
+  peel(tab)
+  tab.click("Try again from move 1")
+  mark_the_sailboat(tab, false)
+  expect not tab.is_visible("A first look earns a star.")
+  peel(tab)
+  expect tab.is_visible("Every piece in its place") and not tab.is_visible("That earns a star.")
+  expect standings(tab)[0] == "not solved yet" and tab.stored(:local, "record") is none
+}
+
 fn a_second_into_peeling_a_win() -> BrowserTab {
   tab = open_tab("/")
   mark_the_sailboat(tab, false)

@@ -2,12 +2,15 @@
 import ./game
 import ./playback
 import ./rules/ghosts { Ghosts }
+import ./rules/retry { Retry }
 import ./rules/slips { Slip }
 
 var chosen: Slip? = none
 
 // The slip that the ghosts make.
 pub live slip = game.verdict.slips().first_where(named => @chosen is none or @chosen == named)
+
+pub live retry = Retry.of(game.puzzle, @slip)
 
 pub live has_ghosts = game.stage == :reviewing and game.verdict != :solved
 

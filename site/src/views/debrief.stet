@@ -57,4 +57,9 @@ view Onward() {
     }
     <button class="big" on.click={leaving.choose(game.level)}>"Try another"</button>
   </div>
+  if game.verdict != :solved {
+    <button class="big" on.click={game.try_again(replay.retry)}>
+      "Try again from move {replay.retry.from + 1}"
+    </button>
+  }
 }

@@ -38,6 +38,7 @@ fn subtitle() -> Str {
     :dealt => game.level.lesson
     :linked => "A puzzle from a link."
     :homemade => "Your own design, with fresh moves."
+    :retried => "Another go at the last puzzle."
   }
 }
 
