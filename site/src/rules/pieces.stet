@@ -34,6 +34,15 @@ pub proof fn pieces_stay_apart(a: Spot, b: Spot, moves: [Move], side: Side) {
   if moves.size > 0 { pieces_stay_apart(a, b, moves[..moves.size - 1], side) }
 }
 
+// Stopping partway, and going on from there, leads to the same spot.
+pub proof fn can_be_resumed(spot: Spot, moves: [Move], made: Int, side: Side) {
+  require 0 <= made <= moves.size
+  claim carried(carried(spot, moves[..made], side), moves[made..], side)
+    == carried(spot, moves, side)
+
+  if made < moves.size { can_be_resumed(spot, moves[..moves.size - 1], made, side) }
+}
+
 // Undoing the moves, last first, finds the spot from which they lead to this one.
 pub proof fn can_all_be_undone(spot: Spot, moves: [Move], undoing: [Move], side: Side) {
   require undoing.size == moves.size

@@ -2,7 +2,7 @@
 import ./design { Design }
 import ./grid { Side, Spot }
 import ./moves { Move }
-import ./pieces { Piece, carried, look_alike }
+import ./pieces { Piece, can_be_resumed, carried, carry_all, look_alike }
 
 // One move that went wrong in the player's head. `at` is its position among the moves, from 0.
 pub data Slip { at: Int, mistake: Mistake }
@@ -181,6 +181,30 @@ spec fn Slip.sends(self, start: Spot, moves: [Move], side: Side) -> Spot {
   }
 
   carried(astray, moves[@at + 1..], side)
+}
+
+// A slip ends in the same place if the moves are taken up partway, at it or before it.
+pub proof fn slips_alike_when_resumed(
+  slip: Slip,
+  start: Design,
+  moves: [Move],
+  made: Int,
+  partway: Design,
+) {
+  require 0 <= made <= moves.size and slip.is_possible_in(moves[made..])
+  require partway.side == start.side
+  require partway.pieces == carry_all(start.pieces, moves[..made], start.side)
+
+  spec renumbered = Slip { ..slip, at: made + slip.at }
+  claim renumbered.is_possible_in(moves)
+  claim slip.outcome(partway, moves[made..]) == renumbered.outcome(start, moves)
+
+  prove every i, piece in start.pieces {
+    slip.sends(partway.pieces[i].spot, moves[made..], start.side)
+      == renumbered.sends(piece.spot, moves, start.side)
+  } by {
+    can_be_resumed(piece.spot, moves[..renumbered.at], made, start.side)
+  }
 }
 
 // Every single slip of these sorts that would leave the pieces just as they are in `layout`. They
