@@ -42,6 +42,7 @@ fn rest_of(whole: Puzzle, made: Size) -> Puzzle? {
     carried(carried(piece.spot, whole.moves[..made], side), whole.moves[made..], side)
       == carried(piece.spot, whole.moves, side)
   } by {
+    // The rest of the moves take each piece on to where all of them would have.
     can_be_resumed(piece.spot, whole.moves, made, side)
   }
 
@@ -55,7 +56,6 @@ fn rest_of(whole: Puzzle, made: Size) -> Puzzle? {
   } by {
     if slip.is_possible_in(whole.moves[made..]) {
       slips_alike_when_resumed(slip, whole.design, whole.moves, made, design)
-      prove not Slip { ..slip, at: made + slip.at }.gives(whole.design, whole.moves, whole.solution)
     }
   }
 
