@@ -25,3 +25,28 @@ None of these breaks a rule, but each could trouble a player.
 3. **A fair link with nine moves is refused with "That link isn’t a fair puzzle".** The limit is eight pieces and eight moves, and the page doesn't name it. Only a link that's written by hand can be over it.
 4. **Another go can start before the badge, and the page doesn't say why.** Open `?sheet=whale.fish-A3-down~fish-B2-left.turn-top_left-clockwise~turn-whole-clockwise`, and mark the fish on A3 pointing down and on A2 pointing up. The review says "Leaving out move 2", and the button says "Try again from move 1", since the twins lie symmetrically after move 1.
 5. **A design can be called "Accepted" and then not be playable.** A lone fish on A1 of The Mountain is accepted, and **Use this design** then says that no moves were found. The design is kept.
+
+## 2027-01-09, a second review, at 0c09b2c
+
+**No bug was found.** This one looked where the first didn't.
+
+### What was tried
+
+All of it was on the site that `stet release` writes, in Chromium. Phones, touch and the pen were emulated, and no screen reader was used.
+
+- **The animations, by their pixels.** Each of the 34 moves was replayed on both sheets, in runs of eight. Its last frame was compared with the sheet as it's next drawn, stones, glass and ghosts together. At most 4% of the pixels differed, where a whole move changed 10% or more.
+- **Awkward input.** Two fingers at once, a canceled touch, a phone that's turned during a drag, a pen, both mouse buttons, and keys during a drag. The slider by keyboard, shortcuts with Ctrl, Alt or a capital, and a change of pace during a move.
+- **Other setups.** Dark mode, a tablet, windows down to 320×200, text at up to twice its size, and a browser set to Arabic, Turkish or German. Over plain HTTP, a link was copied and pasted, and a win was saved.
+- **Saved work.** The record, a design and the pace all outlasted a restart of the browser, and setting the pace left the record alone. A win that full storage had refused was saved with the next one, once there was room.
+- **Links** with tracking parameters, a `#`, or an escaped `~` and `_` all opened.
+- **A long sitting, and a slow device.** Sixty rounds in one tab added under half a megabyte. With the processor six times slower, The Rooster kept its pace, and a hopeless search for moves took an eighth of a second.
+
+### For the owner to decide
+
+These are all small, and the first review's five still stand.
+
+1. **In a narrow window, `?` doesn't list the shortcuts,** although README.md says that it lists the keys. At 683 pixels, which is half of a laptop's screen, the help leaves out G, K, P and N, and they're named nowhere else. It looks meant for phones.
+2. **On a phone that's held sideways, the review scrolls the mosaic out of sight as soon as the paper is off.** At 667×325, the verdict is on the screen and none of the board is. The player has to scroll back to compare the pieces with their marks.
+3. **A link that has picked up a sentence's `.` or `)` is refused as not "a fair puzzle".** It's also taken out of the address, so it can't be mended there.
+4. **Nothing has the focus after Try again from move N, Look again, Use this design or Back.** Tab goes on to **Glue on the paper**, but someone with a screen reader would then have passed the list of where the pieces start.
+5. **The letter shortcuts need a Latin keyboard layout.** With a Russian one, the G key does nothing. The buttons still work.
