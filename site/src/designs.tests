@@ -59,6 +59,25 @@ test "neither the other size's design, a round's markers, a deal nor a link chan
   expect pieces_in(tab, ".marks") == ["leaf on F6, pointing up"]
 }
 
+const question = "Clear the board?"
+
+test "clearing the board asks first, and neither Escape nor a reload loses the design" {
+  tab = with_fish_and_bee()
+  tab.click("Clear the board")
+  expect tab.is_visible(question) and tab.is_visible("This design will be lost.")
+  expect tab.is_focused("Keep it")
+  tab.press("?")
+  expect not tab.is_visible("Got it")
+  tab.press("escape")
+  expect not tab.is_visible(question) and tab.is_focused("Clear the board")
+  expect pieces_in(tab, ".marks") == fish_and_bee
+
+  tab.click("Clear the board")
+  tab.reload()
+  tab.click("Lay your own")
+  expect pieces_in(tab, ".marks") == fish_and_bee
+}
+
 test "clearing the board empties the kept design of that size alone" {
   tab = with_fish_and_bee()
   lay_your_own(tab, "7. The Mountain")
