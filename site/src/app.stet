@@ -9,6 +9,7 @@ import ./link { BrowserCopier, Copier }
 import ./marking
 import ./playback
 import ./record
+import ./rules/draft { Draft }
 import ./rules/levels { Level }
 import ./views/bench { Bench }
 import ./views/desk { Desk }
@@ -33,6 +34,16 @@ claim never uses Storage except [Storage.get, record.add, playback.set_pace, des
 
 // A kept design is only ever replaced by what's on the board in the workshop.
 claim before designs.keep(draft) { game.stage == :designing and draft == marking.draft }
+
+// Unless the player has said yes to clearing the board, a design is only saved after a marker has
+// been placed, turned or lifted.
+claim before designs.keep(_) {
+  dialog.confirm(title: "Clear the board?") returned true
+    or Draft.tap called
+    or Draft.aim called
+    or Draft.place called
+    or Draft.lift called
+}
 
 // A round only counts as dealt if its puzzle is fresh from the dealer: for that very mosaic, and
 // from a seed that was drawn at random.
