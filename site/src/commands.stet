@@ -3,6 +3,7 @@ import widgets/shortcuts { Command }
 import ./game
 import ./leaving
 import ./playback
+import ./workshop
 
 pub type Action = glue | play | peel | deal | help
 
@@ -19,7 +20,7 @@ pub var shows_help = false
 
 pub fn press(event: KeyEvent) {
   // A dialog keeps its keys to itself, but not one that's pressed while nothing has the focus.
-  if leaving.is_asking { return }
+  if leaving.is_asking or workshop.is_asking { return }
   action = @listener.press(event, all) else return
   match (action, game.stage) {
     (:glue, :studying) => game.glue_paper()

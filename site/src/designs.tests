@@ -1,4 +1,5 @@
 import test_tabs { BrowserTab, css, open_tab }
+import ./commands
 import ./playing { mark, open_puzzle, peel, pieces_in, teapot, watch_moves }
 
 with test_tabs
@@ -85,6 +86,7 @@ test "clearing the board empties the kept design of that size alone" {
   lay(tab, "leaf", ("F6", "up"))
   lay_your_own(tab, "2. The Teapot")
   tab.click("Clear the board")
+  tab.click("Clear")
   expect tab.texts(css(".tray small")) == List.filled(6, Text("not placed"))
   expect tab.is_disabled("Clear the board") and tab.is_focused("A1")
 
@@ -93,6 +95,36 @@ test "clearing the board empties the kept design of that size alone" {
   expect pieces_in(tab, ".marks") == []
   lay_your_own(tab, "7. The Mountain")
   expect pieces_in(tab, ".marks") == ["leaf on F6, pointing up"]
+}
+
+test "Keep it changes nothing, and a stray tap neither answers nor wakes the shortcuts" {
+  tab = with_fish_and_bee()
+  kept = tab.stored(:local, "design-4")
+  tab.click("Clear the board")
+  tab.point_at(css("dialog[open]"), -20.0, -20.0)
+  tab.pointer_down()
+  tab.pointer_up()
+  for command in commands.all {
+    tab.press(command.keys)
+    expect tab.is_visible(question) and tab.count(css("dialog[open]")) == 1
+  }
+
+  tab.click("Keep it")
+  expect tab.is_focused("Clear the board") and pieces_in(tab, ".marks") == fish_and_bee
+  expect tab.stored(:local, "design-4") == kept
+  tab.press("?")
+  expect tab.is_visible("Got it")
+}
+
+test "if two tabs ask at once and one clears the board, the other still has a place for the focus" {
+  (one, other) = (with_fish_and_bee(), open_tab("/"))
+  other.click("Lay your own")
+  for tab in [one, other] { tab.click("Clear the board") }
+  other.click("Clear")
+  one.click("Keep it")
+  for tab in [one, other] {
+    expect pieces_in(tab, ".marks") == [] and tab.is_focused("A1")
+  }
 }
 
 test "a symmetric design is kept too, and is still rejected" {

@@ -1,4 +1,5 @@
 // The player lays out a design of their own, with the same markers that they answer with.
+import widgets/dialog
 import widgets/toasts
 import ./game
 import ./marking
@@ -8,11 +9,24 @@ pub live flaw = flaw_in(marking.draft.pieces(), game.level.side)
 
 pub live is_empty = marking.draft.pieces().is_empty()
 
-// The button is disabled by its own press, so the focus needs somewhere to go.
-pub fn clear_board() {
-  marking.clear_design()
-  Window.focus("cell-A1")
+pub action clear_board() {
+  skip if running
+
+  clears = await dialog.confirm(
+    "Clear the board?",
+    detail: "This design will be lost.",
+    accept: "Clear",
+    decline: "Keep it",
+    is_destructive: true,
+  )
+
+  if clears { marking.clear_design() }
+
+  // An empty board disables the button, even if another tab emptied it, so the focus can't go back.
+  if @is_empty { Window.focus("cell-A1") }
 }
+
+pub live is_asking = clear_board.running
 
 pub fn use_design() {
   design = Design.of(marking.draft.pieces(), game.level.side) else return
