@@ -64,10 +64,35 @@ test "nothing that's pressed while studying leaves a piece's name in sight under
   expect tab.count(css(".guide")) == 1 and not tab.screen().contains("fish")
 }
 
-test "a link to a symmetric design is refused, and the page still plays" {
-  tab = open_puzzle("teapot.fish-A2-up~fish-D2-up.turn-whole-clockwise")
-  expect tab.is_visible("That link isn’t a fair puzzle, so here’s a fresh one.")
-  expect tab.texts(css(".desk h2")) == ["The Sailboat"]
+test "a link that ended a sentence opens its puzzle, and is copied without the punctuation" {
+  tab = open_puzzle(teapot + each(".", ")", ",", ").", "?!", ";", ":"))
+  for _ in 0..2 {
+    expect tab.texts(css(".desk hgroup > *")) == ["The Teapot", "A puzzle from a link."]
+    expect tab.has_text(css(".desk"), "while it makes 2 moves.") and tab.count(css(".toast")) == 0
+    expect tab.texts(css(".starts li"))
+      == ["The fish starts on A2, pointing right.", "The bird starts on B4, pointing up."]
+    tab.reload()
+  }
+
+  tab.click("Copy a link")
+  expect tab.copied() == "https://page.test/?sheet={teapot}"
+}
+
+test "a link that's damaged, too long or unfair is refused, and the page still plays" {
+  tab = open_puzzle(
+    each(
+      "{teapot}~",
+      "{teapot}.x",
+      teapot.replace("clockwise", "clock."),
+      teapot + "~turn-whole-clockwise".repeat(7),
+      "teapot.fish-A2-up~fish-D2-up.turn-whole-clockwise",
+      "whale.fish-A3-down~fish-A2-up.turn-whole-clockwise.",
+    )
+  )
+
+  refusal = "That link is damaged, too long or not a fair puzzle, so here’s a fresh one."
+  expect tab.is_visible(refusal) and tab.count(css(".toast")) == 1
+  expect tab.texts(css(".desk hgroup > *")) == ["The Sailboat", "One piece and one flip."]
 }
 
 test "choosing another mosaic leaves the link behind" {
