@@ -37,6 +37,16 @@ pub fn read_puzzle(text: Str) -> (Level, Puzzle)? {
   (level, try Puzzle.of(design, try read_list(moves, word => read_move(word))))
 }
 
+// With any run of a sentence's punctuation on its end, a link opens just as it does without.
+pub proof fn ignores_punctuation(link: Str, arrived: Str) {
+  require arrived.starts_with(link)
+  require every at in link.size..arrived.size {
+    arrived[at] is '.' | ',' | ';' | ':' | '!' | '?' | ')'
+  }
+
+  claim read_puzzle(arrived) == read_puzzle(link)
+}
+
 fn read_list<T>(text: Str, read_item: fn(Str) -> T?) -> List<T>? {
   var items = List<T>()
   for word in text.split('~') {
