@@ -80,7 +80,10 @@ task open_page {
   }
 
   if link.is_in_address() {
-    toasts.show("That link isn’t a fair puzzle, so here’s a fresh one.", kind: :warning)
+    toasts.show(
+      "That link is damaged, too long or not a fair puzzle, so here’s a fresh one.",
+      kind: :warning,
+    )
   }
 
   leaving.choose(record.first_unsolved() else :rooster)

@@ -10,6 +10,9 @@ import ./puzzle { Puzzle }
 // More pieces or moves than this wouldn't fit beside the board.
 const most_in_a_list = 8
 
+// What a link can pick up from the sentence that it was sent in.
+const punctuation = ascii_set(".,;:!?)")
+
 pub fn spell(level: Level, puzzle: Puzzle) -> Text {
   pieces = puzzle.design.pieces.map(piece => spell_piece(piece))
   moves = puzzle.moves.map(move => spell_move(move))
@@ -31,7 +34,7 @@ fn spell_move(move: Move) -> Text {
 pub fn read_puzzle(text: Str) -> (Level, Puzzle)? {
   claim if result is some((named, puzzle)) { puzzle.design.side == named.side }
 
-  [name, pieces, moves] = text.split('.').list() else return none
+  [name, pieces, moves] = text.trim_end_chars(punctuation).split('.').list() else return none
   level = try Level.from_name(name)
   design = try Design.of(try read_list(pieces, word => read_piece(word)), level.side)
   (level, try Puzzle.of(design, try read_list(moves, word => read_move(word))))
