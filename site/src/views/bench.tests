@@ -1,5 +1,5 @@
 import test_tabs { BrowserTab, css, wait }
-import ../playing { open_puzzle, peel, teapot }
+import ../playing { mark, open_puzzle, peel, teapot, watch_moves }
 
 with test_tabs
 
@@ -57,4 +57,23 @@ test "whatever sets the sheet moving, the player can see it" {
     tab.click(control)
     expect shows_a_move(tab, height)
   }
+}
+
+fn expect_board_and_verdict(tab: BrowserTab, height: Int, least_board_width: F64) {
+  for part in ["#board", ".along-top", ".verdict h3"] { expect is_in_window(tab, part, height) }
+  expect tab.bounding_box(css("#board")).width >= least_board_width
+  expect tab.is_focused(css(".verdict")) and not tab.overflows_horizontally(css("html"))
+}
+
+test "on a phone that's held sideways, the board and the verdict are in sight together" {
+  set_time_limit(2m)
+  (width, height, board_width) = each((667, 325, 173.0), (740, 360, 208.0), (844, 390, 238.0))
+  tab = open_puzzle(teapot)
+  tab.resize(width, height)
+  watch_moves(tab)
+  mark(tab, "fish", ("D2", "left"))
+  mark(tab, "bird", ("C4", "up"))
+  peel(tab)
+  expect tab.texts(css(".verdict h3")) == ["One slip would explain it"]
+  expect_board_and_verdict(tab, height, board_width)
 }
