@@ -77,3 +77,45 @@ test "on a phone that's held sideways, the board and the verdict are in sight to
   expect tab.texts(css(".verdict h3")) == ["One slip would explain it"]
   expect_board_and_verdict(tab, height, board_width)
 }
+
+const rooster = "rooster.fish-B2-down~bird-E6-left~leaf-F6-up~bee-D2-up.swap-top_bottom"
+  + "~flip-bottom_left-top_bottom~turn-bottom_left-counterclockwise~flip-whole-left_right"
+  + "~flip-bottom-left_right~turn-whole-counterclockwise"
+
+// The slip's answer fits four sorts of slip, which makes the longest verdict in 1,500 deals.
+table Answer | headline: Str                 | marks: Str {
+  solution   | "Every piece in its place"    | "E5-down C5-up C6-left E3-left"
+  slip       | "One slip would explain it"   | "E5-up C5-up C6-left E3-left"
+  mirrored   | "Right pattern, wrong way up" | "B5-down D5-up D6-right B3-right"
+  wild       | "Not quite"                   | "A1-up B1-up C1-up D1-up"
+}
+
+fn answer_rooster(tab: BrowserTab, answer: Answer) {
+  watch_moves(tab)
+  for i, spot in answer.marks.words().list() {
+    mark(tab, ["fish", "bird", "leaf", "bee"][i], (spot[..2], spot[3..]))
+  }
+
+  peel(tab)
+  expect tab.texts(css(".verdict h3")) == [answer.headline]
+}
+
+test "whatever the verdict on the largest mosaic, a sideways phone shows it with the board" {
+  set_time_limit(2m)
+  (width, height, board_width) = each((667, 325, 173.0), (740, 360, 208.0), (844, 390, 238.0))
+  tab = open_puzzle(rooster)
+  tab.resize(width, height)
+  answer_rooster(tab, Answer.all[each(0..Answer.all.size)])
+  expect_board_and_verdict(tab, height, board_width)
+}
+
+test "on other screens too, the longest verdict leaves the board in sight, and no smaller" {
+  set_time_limit(2m)
+  (width, height) = each((568, 260), (600, 400), (720, 480), (932, 320), (390, 664), (1280, 800))
+  tab = open_puzzle(rooster)
+  tab.resize(width, height)
+  tab.set_reduced_motion(each(false, true))
+  board_width = tab.bounding_box(css("#board")).width
+  answer_rooster(tab, :slip)
+  expect_board_and_verdict(tab, height, board_width)
+}
