@@ -45,3 +45,16 @@ h1 { font-size: 2rem; margin: 0 }
   h1 { font-size: 1.5rem }
   .studio { grid-template-columns: minmax(0, 1fr); gap: 1rem }
 }
+
+/* While the paper comes off, the page has to stay long enough to scroll the bench to the top. If it
+   only got there by shrinking, the browser would scroll back as soon as the review made room. */
+@media (max-height: 30rem) and (orientation: landscape) {
+  .revealing { min-height: 100dvh }
+}
+
+/* A phone on its side has no room for the verdict under the board, so it goes beside it. The bench
+   stays wide enough that only the window's height limits the board. */
+@media (35rem <= width <= 54rem) and (max-height: 30rem) and (min-aspect-ratio: 3/2) {
+  .revealing { grid-template-columns: minmax(calc(100dvh - 4rem), 1fr) minmax(0, 1fr) }
+  .revealing .onward { flex-wrap: wrap }
+}

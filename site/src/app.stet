@@ -72,7 +72,7 @@ view Page() {
       </button>
       <Gallery/>
     </header>
-    <main class="studio">
+    <main class="studio" class.revealing={game.stage is :peeling | :reviewing}>
       <Bench/>
       <Desk/>
     </main>

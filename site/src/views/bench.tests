@@ -86,7 +86,7 @@ const rooster = "rooster.fish-B2-down~bird-E6-left~leaf-F6-up~bee-D2-up.swap-top
 table Answer | headline: Str                 | marks: Str {
   solution   | "Every piece in its place"    | "E5-down C5-up C6-left E3-left"
   slip       | "One slip would explain it"   | "E5-up C5-up C6-left E3-left"
-  mirrored   | "Right pattern, wrong way up" | "B5-down D5-up D6-right B3-right"
+  mirrored   | "Right pattern, wrong way up" | "E5-right E3-left F3-up C5-up"
   wild       | "Not quite"                   | "A1-up B1-up C1-up D1-up"
 }
 
