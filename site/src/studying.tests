@@ -1,6 +1,6 @@
 // Where the focus is when Study opens.
-import test_tabs { BrowserTab, css }
-import ./playing { review_of, teapot }
+import test_tabs { BrowserTab, css, open_tab }
+import ./playing { answer_teapot, open_puzzle, review_of, teapot, watch_moves }
 
 with test_tabs
 
@@ -23,4 +23,87 @@ test "another go opens with the focus on Study's words, and the keyboard goes on
   expect tab.is_focused("Glue on the paper")
   tab.press("enter")
   expect tab.is_visible("Pause")
+}
+
+// The screens that a player can come to Study from, and the buttons there that lead to it.
+table Screen   | ways_to_study: List<Text> {
+  workshop     | ["Use this design", "Back"]
+  marking      | ["Look again"]
+  wrong_answer | ["Try another", "Try again from move 2"]
+  right_answer | ["Next mosaic", "Try another"]
+}
+
+fn open_at(screen: Screen) -> BrowserTab {
+  tab = open_puzzle(teapot)
+  match screen {
+    :workshop => for target in ["Lay your own", css("#cell-B1")] { tab.click(target) }
+    :marking => watch_moves(tab)
+    :wrong_answer => answer_teapot(tab, ("D2", "left"), ("C4", "up"))
+    :right_answer => answer_teapot(tab, ("C4", "up"), ("A3", "right"))
+  }
+
+  tab
+}
+
+test "whichever button opens Study, the focus goes to its words, and Tab to the paper" {
+  set_time_limit(2m)
+  screen = Screen.all[each(0..Screen.all.size)]
+  first = open_at(screen)
+  labels = first.texts(css(".desk button:enabled:not(.tray *, .moves *)"))
+  first.close()
+
+  var ways = List<Text>()
+  for label in labels {
+    tab = open_at(screen)
+    tab.press_in(label, "enter")
+    if tab.is_visible("Glue on the paper") {
+      ways.push(label)
+      expect is_on_words(tab)
+      tab.press("tab")
+      expect tab.is_focused("Glue on the paper")
+    }
+
+    tab.close()
+  }
+
+  expect ways == screen.ways_to_study
+}
+
+test "after n in the review, the focus goes to the words unless what had it is still there" {
+  (target, stays) = each(
+    (css(".verdict"), false),
+    ("Moves made", false),
+    ("Copy a link", false),
+    ("How to play", true),
+    ("5. The Cat", true),
+  )
+
+  tab = open_at(:wrong_answer)
+  tab.press_in(target, "n")
+  expect tab.is_visible("Glue on the paper")
+  expect if stays { tab.is_focused(target) } else { is_on_words(tab) }
+}
+
+test "a pressed mosaic keeps the focus, on any screen, and even if the page asks first" {
+  screen = Screen.all[each(0..Screen.all.size)]
+  tab = open_at(screen)
+  tab.click("5. The Cat")
+  if screen == :marking { tab.click("Leave") }
+  expect tab.is_visible("Glue on the paper") and tab.is_focused("5. The Cat")
+  tab.click("3. The Snail")
+  expect tab.is_focused("3. The Snail")
+}
+
+test "opening the page takes no focus, with or without a link" {
+  tab = open_tab(each("/", "/?sheet={teapot}", "/?sheet=damaged"))
+  expect tab.is_visible("Glue on the paper") and tab.count(css(":focus")) == 0
+}
+
+test "in a window that's too short for both, Study shows the board and not the focused words" {
+  set_time_limit(2m)
+  screen = Screen.all[each(0..Screen.all.size)]
+  tab = open_at(screen)
+  tab.resize(667, 325)
+  tab.click(screen.ways_to_study.last() else panic("each screen has a way"))
+  expect is_on_words(tab) and shows_board(tab, 325)
 }
