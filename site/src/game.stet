@@ -1,4 +1,5 @@
 // The round that's being played, and the stages that it goes through.
+import page
 import router
 import widgets/toasts
 import ./leaving
@@ -112,7 +113,7 @@ pub fn start_designing() {
 
 pub fn stop_designing() {
   clear_marks()
-  @stage = :studying
+  study()
 }
 
 // The player's marks are kept while they take another look.
@@ -122,10 +123,21 @@ pub fn look_again() {
 }
 
 fn study() {
-  if @stage != :studying { Window.scroll_into_view("bench") }
+  if @stage != :studying { arrive_at_study() }
   playback.jump_to(0.0)
   @cover = 0.0
   @stage = :studying
+}
+
+// What had the focus may go with the last screen, which only shows once Study has been drawn.
+action arrive_at_study() {
+  restart if running
+
+  await next_draw()
+  if not page.exists(":focus") { Window.focus("study-words") }
+
+  // This comes last, since the focus scrolls to the words, and a short window can't show both.
+  Window.scroll_into_view("bench")
 }
 
 pub fn glue_paper() {

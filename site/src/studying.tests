@@ -1,5 +1,5 @@
 // Where the focus is when Study opens.
-import test_tabs { BrowserTab, css, open_tab }
+import test_tabs { BrowserTab, css, open_tab, role }
 import ./playing { answer_teapot, open_puzzle, review_of, teapot, watch_moves }
 
 with test_tabs
@@ -74,7 +74,7 @@ test "after n in the review, the focus goes to the words unless what had it is s
     (css(".verdict"), false),
     ("Moves made", false),
     ("Copy a link", false),
-    ("How to play", true),
+    (role(:button, "How to play"), true),
     ("5. The Cat", true),
   )
 

@@ -11,6 +11,8 @@
 .steps [aria-current="step"] { border-color: var(--primary); color: var(--foreground); font-weight: 600 }
 .steps [aria-current="step"] ~ li { border-color: var(--border) }
 
+#study-words { outline: none }
+
 /* On a phone the heading gives way once a round is under way, so that the controls fit under the board. */
 @media (max-width: 54rem) {
   hgroup { display: flex; flex-wrap: wrap; align-items: baseline; gap: 0 0.6rem }

@@ -60,7 +60,7 @@ view Steps() {
 }
 
 view Study() {
-  <p>
+  <p id="study-words" tabindex="-1">
     "Paper will hide this mosaic while it makes {game.move_count.with_noun("move", "moves")}. "
     "Follow the colored glass in your head, and then mark where it landed."
   </p>
