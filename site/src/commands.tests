@@ -81,3 +81,26 @@ test "the help's examples show what each move does to a piece that points right"
   expect icon_turns(tab, ".example > :last-child", ["fish", "bird", "leaf"])
     == ["rotate(270)", "rotate(180)", "rotate(90)"]
 }
+
+fn expect_keys_in_help(tab: BrowserTab) {
+  tab.press("?")
+  expect tab.texts(css(".help dt")) == [
+    "Glue on the paper",
+    "Play or pause the moves",
+    "Peel off the paper",
+    "Deal another, before or after a round",
+    "How to play",
+  ]
+
+  expect tab.texts(css(".help dd")) == ["G", "K", "P", "N", "?"]
+  expect not tab.overflows_horizontally(css("html, .help, .help dl"))
+  tab.click("Got it")
+  expect tab.count(css("dialog[open]")) == 0
+}
+
+test "the help lists the keys in a narrow window" {
+  (width, height) = each((683, 700), (320, 568))
+  tab = open_puzzle(teapot)
+  tab.resize(width, height)
+  expect_keys_in_help(tab)
+}
