@@ -104,3 +104,17 @@ test "the help lists the keys in a narrow window" {
   tab.resize(width, height)
   expect_keys_in_help(tab)
 }
+
+test "the help says the same at every width, and fits" {
+  set_time_limit(2m)
+  tab = open_puzzle(teapot)
+  tab.press("?")
+  on_a_desktop = tab.texts(css(".help"))
+  for width in reverse 8..=32 {
+    tab.resize(width * 40, 568)
+    expect tab.texts(css(".help")) == on_a_desktop
+    expect not tab.overflows_horizontally(css("html, .help, .help dl"))
+    box = tab.bounding_box(css(".help"))
+    expect box.x >= 0.0 and box.x + box.width <= F64(width * 40)
+  }
+}
