@@ -31,7 +31,7 @@ pub view Help() {
       "Tap or drag to place a marker. On the board, the arrow keys choose a cell, Enter places or "
       "turns a marker, and Delete takes it off."
     </p>
-    <shortcuts.Sheet class="wide-only" commands={commands.all}/>
+    <shortcuts.Sheet commands={commands.all}/>
     <button class="primary" on.click={commands.show_help(false)}>"Got it"</button>
   </dialog.Dialog>
 }
