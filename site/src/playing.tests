@@ -65,6 +65,12 @@ pub fn peel(tab: BrowserTab) {
   expect tab.is_visible(css(".verdict"))
 }
 
+// Sizes are rounded to a pixel when the page scrolls.
+pub fn is_in_window(tab: BrowserTab, selector: Str, height: Int) -> Bool {
+  box = tab.bounding_box(css(selector))
+  box.y > -1.0 and box.y + box.height < F64(height) + 1.0
+}
+
 // How the small pictures of these kinds of piece are turned, in some part of the page.
 pub fn icon_turns(tab: BrowserTab, part: Str, kinds: [Str]) -> List<Text> {
   kinds.map(kind => tab.attribute(css("{part} > g:has(.glass-{kind})"), "transform") else "")

@@ -1,22 +1,17 @@
 // Where the focus is when Study opens.
 import test_tabs { BrowserTab, css, open_tab, role }
-import ./playing { answer_teapot, open_puzzle, review_of, teapot, watch_moves }
+import ./playing { answer_teapot, is_in_window, open_puzzle, review_of, teapot, watch_moves }
 
 with test_tabs
 
 // The words have to come just before the list, so that reading on gives the pieces.
 fn is_on_words(tab: BrowserTab) -> Bool { tab.count(css("p:focus + .starts")) == 1 }
 
-fn shows_board(tab: BrowserTab, height: Int) -> Bool {
-  box = tab.bounding_box(css("#board"))
-  box.y > -1.0 and box.y + box.height < F64(height) + 1.0
-}
-
 test "another go opens with the focus on Study's words, and the keyboard goes on from there" {
   tab = review_of(teapot, [("fish", "D2", "left"), ("bird", "C4", "up")])
   tab.resize(390, 664)
   tab.click("Try again from move 2")
-  expect is_on_words(tab) and shows_board(tab, 664)
+  expect is_on_words(tab) and is_in_window(tab, "#board", 664)
   expect tab.texts(css(".starts li"))
     == ["The fish starts on D2, pointing left.", "The bird starts on C4, pointing up."]
   tab.press("tab")
@@ -105,5 +100,5 @@ test "in a window that's too short for both, Study shows the board and not the f
   tab = open_at(screen)
   tab.resize(667, 325)
   tab.click(screen.ways_to_study.last() else panic("each screen has a way"))
-  expect is_on_words(tab) and shows_board(tab, 325)
+  expect is_on_words(tab) and is_in_window(tab, "#board", 325)
 }

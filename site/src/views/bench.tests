@@ -1,13 +1,7 @@
 import test_tabs { BrowserTab, css, wait }
-import ../playing { mark, open_puzzle, peel, teapot, watch_moves }
+import ../playing { is_in_window, mark, open_puzzle, peel, teapot, watch_moves }
 
 with test_tabs
-
-// Sizes are rounded to a pixel when the page scrolls.
-fn is_in_window(tab: BrowserTab, selector: Str, height: Int) -> Bool {
-  box = tab.bounding_box(css(selector))
-  box.y > -1.0 and box.y + box.height < F64(height) + 1.0
-}
 
 test "on a phone that's held sideways, the board stays in sight as the moves begin" {
   tab = open_puzzle(teapot)
