@@ -97,6 +97,21 @@ test "clearing the board empties the kept design of that size alone" {
   expect pieces_in(tab, ".marks") == ["leaf on F6, pointing up"]
 }
 
+test "Backspace takes off one twin, and clearing the board points the whole tray up again" {
+  tab = open_puzzle(teapot)
+  tab.click("Lay your own")
+  mark(tab, "fish", ("B1", "left"))
+  mark(tab, "fish 2", ("C3", "up"))
+  tab.press_in("C3, fish pointing up", "backspace")
+  expect tab.count(css(".marks .piece")) == 1
+  expect pieces_in(tab, ".marks") == ["fish on B1, pointing left"]
+
+  for control in ["Point the leaf down", "Clear the board", "Clear"] { tab.click(control) }
+  tab.reload()
+  tab.click("Lay your own")
+  expect tab.count(css(".tray [aria-pressed=true][aria-label$=' up']")) == 6
+}
+
 test "Keep it changes nothing, and a stray tap neither answers nor wakes the shortcuts" {
   tab = with_fish_and_bee()
   kept = tab.stored(:local, "design-4")

@@ -78,6 +78,8 @@ test "a link that ended a sentence opens its puzzle, and is copied without the p
   expect tab.copied() == "https://page.test/?sheet={teapot}"
 }
 
+const refusal = "That link is damaged, too long or not a fair puzzle, so here’s a fresh one."
+
 test "a link that's damaged, too long or unfair is refused, and the page still plays" {
   tab = open_puzzle(
     each(
@@ -90,9 +92,17 @@ test "a link that's damaged, too long or unfair is refused, and the page still p
     )
   )
 
-  refusal = "That link is damaged, too long or not a fair puzzle, so here’s a fresh one."
   expect tab.is_visible(refusal) and tab.count(css(".toast")) == 1
   expect tab.texts(css(".desk hgroup > *")) == ["The Sailboat", "One piece and one flip."]
+}
+
+test "a link can have eight pieces and eight moves, but not a ninth piece" {
+  pieces = "fish-A1-up~fish-B1-up~bird-C1-up~bird-D1-up~leaf-E1-up~leaf-F1-up~bee-A2-up~bee-B2-up"
+  moves = "turn-whole-clockwise~".repeat(7) + "flip-whole-left_right"
+  tab = open_puzzle("mountain.{pieces}.{moves}")
+  expect tab.count(css(".starts li")) == 8 and tab.count(css(".toast")) == 0
+  expect tab.has_text(css(".desk"), "while it makes 8 moves.")
+  expect open_puzzle("mountain.{pieces}~bee-C2-up.{moves}").is_visible(refusal)
 }
 
 test "choosing another mosaic leaves the link behind" {

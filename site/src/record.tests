@@ -1,5 +1,5 @@
 import test_tabs { BrowserTab, css, open_tab, wait }
-import ./playing { answer_teapot, mark, open_puzzle, peel, teapot, watch_moves }
+import ./playing { answer_teapot, mark, open_puzzle, peel, teapot, verdict_on, watch_moves }
 
 with test_tabs
 
@@ -57,6 +57,7 @@ test "a second look earns no star, and doesn't take one away" {
     expect standings(tab)[0] == standing
     expect tab.count(css(".star")) == if standing == "solved" { 0 } else { 1 }
     expect tab.is_visible("That earns a star.") == not looks_again
+    expect (verdict_on(tab).last() == "Do it at first look for a star.") == looks_again
     tab.click("Try another")
   }
 }
@@ -274,4 +275,36 @@ test "one tab's win is added to another's, and the last mosaic completes the row
   expect tab.is_visible("That earns a star. All eight mosaics are unwrapped!")
   tab.reload()
   expect tab.texts(css(".desk h2")) == ["The Rooster"]
+}
+
+test "setting the pace leaves the record alone, and both outlast a reload" {
+  tab = open_tab("/")
+  mark_the_sailboat(tab, false)
+  peel(tab)
+  for control in ["Try another", "By step", "Slow", "Steady", "Quick"] { tab.click(control) }
+  tab.reload()
+  expect standings(tab) == ["solved at first look", "not solved yet"]
+  expect tab.texts(css(".desk h2")) == ["The Teapot"]
+  expect tab.texts(css(".pace [aria-pressed=true]")) == ["Quick"]
+}
+
+test "a record and a pace that can't be read are as if nothing had been saved" {
+  tab = open_tab("/")
+  for key in ["record", "pace"] { tab.store(:local, key, "nonsense") }
+  tab.reload()
+  expect tab.texts(css(".desk h2")) == ["The Sailboat"] and standings(tab)[0] == "not solved yet"
+  expect tab.texts(css(".pace [aria-pressed=true]")) == ["Steady"]
+}
+
+test "if the browser won't save a win, the page says so at the press, and holds it until a reload" {
+  tab = open_tab("/")
+  tab.set_storage_full(true)
+  mark_the_sailboat(tab, false)
+  tab.click("Peel off the paper")
+  expect tab.has_text(css("body"), "Your changes couldn't be saved on this device.")
+  expect tab.count(css(".star")) == 0
+  wait(3s)
+  expect tab.count(css(".star")) == 1
+  tab.reload()
+  expect standings(tab)[0] == "not solved yet"
 }

@@ -1,7 +1,7 @@
 import test_tabs { BrowserTab, css }
 import ../playing {
-  answer_cat_with_two_slips, answer_teapot, icon_turns, open_puzzle, peel, pieces_in, teapot,
-  verdict_on, watch_moves,
+  answer_cat_with_two_slips, answer_teapot, icon_turns, open_puzzle, peel, pieces_in, review_of,
+  teapot, verdict_on, watch_moves,
 }
 
 with test_tabs
@@ -32,6 +32,12 @@ test "the right answer is praised, shown on the bare mosaic, and leads on" {
     == "translate(210 210) rotate(90) scale(-1 1)"
   tab.click("Next mosaic")
   expect tab.texts(css(".desk h2")) == ["The Snail"] and tab.is_visible("Glue on the paper")
+}
+
+test "the last mosaic has no next one to lead on to" {
+  tab = review_of("rooster.fish-A1-up.flip-whole-top_bottom", [("fish", "A6", "down")])
+  expect verdict_on(tab)[0] == "Every piece in its place"
+  expect tab.is_visible("Try another") and not tab.is_visible("Next mosaic")
 }
 
 test "a skipped move is named when leaving it out gives the whole answer" {
