@@ -1,5 +1,4 @@
 // The round that's being played, and the stages that it goes through.
-import page
 import router
 import widgets/toasts
 import ./leaving
@@ -108,7 +107,6 @@ fn clear_marks() {
 pub fn start_designing() {
   marking.open_design(@level.side)
   @stage = :designing
-  Window.focus("cell-A1")
 }
 
 pub fn stop_designing() {
@@ -123,27 +121,12 @@ pub fn look_again() {
 }
 
 fn study() {
-  if @stage != :studying { arrive_at_study() }
   playback.jump_to(0.0)
   @cover = 0.0
   @stage = :studying
 }
 
-// What had the focus may go with the last screen, which only shows once Study has been drawn.
-action arrive_at_study() {
-  restart if running
-
-  await next_draw()
-  if not page.exists(":focus") { Window.focus("study-words") }
-
-  // This comes last, since the focus scrolls to the words, and a short window can't show both.
-  Window.scroll_into_view("bench")
-}
-
-pub fn glue_paper() {
-  @stage = :gluing
-  Window.scroll_into_view("bench")
-}
+pub fn glue_paper() { @stage = :gluing }
 
 task lay_paper {
   run while @stage == :gluing and not leaving.is_asking
@@ -157,7 +140,6 @@ task finish_watching {
   run while @stage == :watching and playback.moves_made == @move_count
 
   @stage = :marking
-  Window.focus("cell-A1")
 }
 
 pub fn peel() {
@@ -165,7 +147,6 @@ pub fn peel() {
   @stage = :peeling
   @standing_before_peeling = record.standing(@level)
   if @source == :dealt and @verdict == :solved { record.add(@level, not @has_looked_again) }
-  Window.scroll_into_view("bench")
 }
 
 // A win is saved at the press, but showing it before the paper is off would spoil the peeling.

@@ -22,6 +22,7 @@ var is_suspended = false
 var runs_through = false
 
 pub live is_playing = @time != @destination
+pub live is_moving = @is_playing and not @is_suspended
 pub live moves_made = @time.floor().to_int_clamped(0, 999)
 pub live moves_begun = @time.ceil().to_int_clamped(0, 999)
 pub live is_mid_move = @moves_made != @moves_begun
@@ -58,10 +59,8 @@ pub fn suspend(is_on: Bool) { @is_suspended = is_on }
 pub fn set_pace(chosen: Pace) { @saved_pace.set(chosen) }
 
 task advance {
-  run while @is_playing and not @is_suspended
+  run while @is_moving
 
-  // In a short window, the control that set the sheet moving may be far from it.
-  Window.scroll_into_view("bench")
   var last_frame = await Window.next_frame()
   loop {
     now = await Window.next_frame()

@@ -1,4 +1,5 @@
 // The see-through replay, once the paper is off.
+import ./attention
 import ./game
 import ./playback
 import ./rules/ghosts { Ghosts }
@@ -43,7 +44,9 @@ pub fn play_slip(named: Slip) {
 fn play(from: Int, to: Int, is_one_step: Bool = false) {
   playback.jump_to(F64(from))
   playback.play_to(to, is_one_step: is_one_step)
-  Window.scroll_into_view("bench")
+
+  // Another replay may have been moving the sheet already, and then nothing else would show it.
+  attention.show_bench()
 }
 
 task forget_choice {

@@ -1,6 +1,7 @@
 // The player lays out a design of their own, with the same markers that they answer with.
 import widgets/dialog
 import widgets/toasts
+import ./attention
 import ./game
 import ./marking
 import ./rules/design { Design, flaw_in }
@@ -23,7 +24,7 @@ pub action clear_board() {
   if clears { marking.clear_design() }
 
   // An empty board disables the button, even if another tab emptied it, so the focus can't go back.
-  if @is_empty { Window.focus("cell-A1") }
+  if @is_empty { attention.focus_first_cell() }
 }
 
 pub live is_asking = clear_board.running
