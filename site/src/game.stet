@@ -1,11 +1,12 @@
 // The round that's being played, and the stages that it goes through.
 import router
 import widgets/toasts
+import ./cover
 import ./leaving
 import ./link
 import ./marking
 import ./playback
-import ./record { Standing }
+import ./record
 import ./rules/design { Design }
 import ./rules/levels { Level }
 import ./rules/puzzle { Puzzle }
@@ -22,10 +23,6 @@ pub var puzzle = Level.sailboat.deal(new_seed())
 pub var source = Source.dealt
 pub var stage = Stage.studying
 pub var has_looked_again = false
-var standing_before_peeling = Standing.unsolved
-
-// How much of the mosaic the paper covers, from 0 to 1.
-pub var cover = 0.0
 
 pub live move_count = @puzzle.moves.size
 pub live moves_made = @puzzle.moves[..min(playback.moves_made, @move_count)]
@@ -122,7 +119,7 @@ pub fn look_again() {
 
 fn study() {
   playback.jump_to(0.0)
-  @cover = 0.0
+  cover.remove()
   @stage = :studying
 }
 
@@ -131,7 +128,7 @@ pub fn glue_paper() { @stage = :gluing }
 task lay_paper {
   run while @stage == :gluing and not leaving.is_asking
 
-  await roll_paper_to(1.0, 1.0)
+  await cover.roll_on()
   playback.play_to(@move_count)
   @stage = :watching
 }
@@ -145,30 +142,12 @@ task finish_watching {
 pub fn peel() {
   if not @can_peel { return }
   @stage = :peeling
-  @standing_before_peeling = record.standing(@level)
   if @source == :dealt and @verdict == :solved { record.add(@level, not @has_looked_again) }
-}
-
-// A win is saved at the press, but showing it before the paper is off would spoil the peeling.
-pub fn shown_standing(mosaic: Level) -> Standing {
-  if @stage == :peeling and mosaic == @level { return @standing_before_peeling }
-  record.standing(mosaic)
 }
 
 task lift_paper {
   run while @stage == :peeling
 
-  await roll_paper_to(0.0, 1.8)
+  await cover.roll_off()
   @stage = :reviewing
-}
-
-fn roll_paper_to(goal: F64, seconds: F64) {
-  if playback.prefers_calm() { @cover = goal }
-  var last_frame = await Window.next_frame()
-  while @cover != goal {
-    now = await Window.next_frame()
-    step = playback.seconds_between(last_frame, now) / seconds
-    @cover = goal.clamp(@cover - step, @cover + step)
-    last_frame = now
-  }
 }

@@ -1,4 +1,5 @@
 // The workbench, where the sheet lies.
+import ../cover
 import ../game
 import ../playback
 import ../replay
@@ -30,7 +31,7 @@ pub view Bench() {
         :studying => <Mosaic/>
         :gluing => {
           <Mosaic/>
-          <Fold cover={game.cover}><Backing/></Fold>
+          <Fold cover={cover.extent}><Backing/></Fold>
         }
         :watching => <Backing/>
         :marking => {
@@ -40,7 +41,7 @@ pub view Bench() {
         }
         :peeling => {
           <Mosaic/>
-          <Fold cover={game.cover}>
+          <Fold cover={cover.extent}>
             <Backing/>
             <Marks side={@side}/>
           </Fold>

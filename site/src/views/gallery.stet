@@ -4,13 +4,29 @@ import ../art/pictures { stones_across }
 import ../art/stones { thumbnail_patches }
 import ../game
 import ../leaving
+import ../record { Standing }
 import ../rules/levels { Level }
 import ./tiles { Patches }
+
+var standing_before_peeling = Standing.unsolved
+
+task note_standing {
+  run while game.stage != :peeling
+  restart on record.standing(game.level)
+
+  @standing_before_peeling = record.standing(game.level)
+}
+
+// A win is saved at the press, but showing it before the paper is off would spoil the peeling.
+fn shown_standing(level: Level) -> Standing {
+  if game.stage == :peeling and level == game.level { return @standing_before_peeling }
+  record.standing(level)
+}
 
 pub view Gallery() {
   <nav class="gallery" aria-label="Mosaics">
     for level in Level.all {
-      standing = game.shown_standing(level)
+      standing = shown_standing(level)
       <button
         class="plain"
         aria-label="{level.number()}. {level.title}"
