@@ -5,6 +5,7 @@ import widgets/tooltips
 import ./commands
 import ./designs
 import ./game
+import ./leaving
 import ./link { BrowserCopier, Copier }
 import ./marking
 import ./playback
@@ -57,6 +58,21 @@ claim before game.begin(level, fresh, source) {
 
 // No mosaic is dealt over a round that's under way, unless the player has agreed to leave it.
 claim before game.deal(_) { dialog.confirm returned true or not game.is_under_way }
+
+// The page opens on a link's puzzle, or else on the first mosaic that's still to be solved.
+task open_page {
+  if link.from_address() is some((level, puzzle)) { return game.open_link(level, puzzle) }
+  if link.is_in_address() {
+    toasts.show(
+      "That link is damaged, too long or not a fair puzzle, so here’s a fresh one.",
+      kind: :warning,
+    )
+  }
+
+  // There's no round to leave yet, so this never asks. But the prover can't see that, and the claim
+  // on `game.deal` needs every deal to check.
+  leaving.choose(record.first_unsolved() else :rooster)
+}
 
 view Page() {
   <div class="page" on.keydown={commands.press(event)}>

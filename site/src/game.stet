@@ -1,6 +1,4 @@
 // The round that's being played, and the stages that it goes through.
-import router
-import widgets/toasts
 import ./cover
 import ./leaving
 import ./link
@@ -69,25 +67,12 @@ pub fn deal_on(design: Design) -> Bool {
   true
 }
 
+pub fn open_link(named: Level, linked: Puzzle) { begin(named, linked, :linked) }
+
 pub fn try_again(retry: Retry) { begin(@level, retry.puzzle, :retried) }
 
-task open_page {
-  if link.from_address() is some((linked_level, linked_puzzle)) {
-    return begin(linked_level, linked_puzzle, :linked)
-  }
-
-  if link.is_in_address() {
-    toasts.show(
-      "That link is damaged, too long or not a fair puzzle, so here’s a fresh one.",
-      kind: :warning,
-    )
-  }
-
-  leaving.choose(record.first_unsolved() else :rooster)
-}
-
 fn begin(chosen: Level, fresh: Puzzle, from: Source) {
-  if from != :linked and link.is_in_address() { router.replace("/") }
+  if from != :linked { link.remove_from_address() }
 
   study()
   @level = chosen

@@ -23,6 +23,10 @@ pub fn is_in_address() -> Bool { router.query("sheet") is not none }
 
 pub fn from_address() -> (Level, Puzzle)? { read_puzzle(try router.query("sheet")) }
 
+pub fn remove_from_address() {
+  if is_in_address() { router.replace("/") }
+}
+
 // Returns the link if the browser wouldn't copy it.
 pub fn share(level: Level, puzzle: Puzzle) -> Text? {
   address = "{window.location.origin}{window.location.pathname}?sheet={spell(level, puzzle)}"
