@@ -17,6 +17,7 @@ import ./views/desk { Desk }
 import ./views/gallery { Gallery }
 import ./views/help { Help }
 import ./views/markers { CarriedMarker }
+import ./waiting
 
 with Copier = BrowserCopier {}
 
@@ -59,6 +60,9 @@ claim before game.begin(level, fresh, source) {
 // No mosaic is dealt over a round that's under way, unless the player has agreed to leave it.
 claim before game.deal(_) { dialog.confirm returned true or not game.is_under_way }
 
+// Whatever the question, the round and the shortcuts wait for it.
+claim never uses dialog.confirm except [waiting.ask]
+
 // The page opens on a link's puzzle, or else on the first mosaic that's still to be solved.
 task open_page {
   if link.from_address() is some((level, puzzle)) { return game.open_link(level, puzzle) }
@@ -82,7 +86,7 @@ view Page() {
         class="ghost icon"
         aria-label="How to play"
         data-tip="How to play"
-        on.click={commands.show_help(true)}
+        on.click={waiting.show_help(true)}
       >
         <Icon name={icons.circle_help}/>
       </button>
@@ -92,7 +96,7 @@ view Page() {
       <Bench/>
       <Desk/>
     </main>
-    if commands.shows_help { <Help/> }
+    if waiting.is_help_open { <Help/> }
     <dialog.ConfirmDialog/>
     <CarriedMarker/>
     <toasts.ToastList/>

@@ -1,9 +1,9 @@
-// The keyboard shortcuts, and the help that lists them.
+// The keyboard shortcuts.
 import widgets/shortcuts { Command }
 import ./game
 import ./leaving
 import ./playback
-import ./workshop
+import ./waiting
 
 pub type Action = glue | play | peel | deal | help
 
@@ -16,11 +16,9 @@ pub const all: List<Command<Action>> = [
 ]
 
 var listener = shortcuts.Listener()
-pub var shows_help = false
 
 pub fn press(event: KeyEvent) {
-  // A dialog keeps its keys to itself, but not one that's pressed while nothing has the focus.
-  if leaving.is_asking or workshop.is_asking { return }
+  if waiting.holds_shortcuts { return }
   action = @listener.press(event, all) else return
   match (action, game.stage) {
     (:glue, :studying) => game.glue_paper()
@@ -28,13 +26,7 @@ pub fn press(event: KeyEvent) {
     (:peel, :marking) => game.peel()
     (:deal, :studying) if not game.has_looked_again => leaving.choose(game.level)
     (:deal, :reviewing) => leaving.choose(game.level)
-    (:help, _) => show_help(true)
+    (:help, _) => waiting.show_help(true)
     else => {}
   }
-}
-
-// No move is made behind the help's back.
-pub fn show_help(is_shown: Bool) {
-  @shows_help = is_shown
-  playback.suspend(is_shown)
 }

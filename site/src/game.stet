@@ -1,6 +1,5 @@
 // The round that's being played, and the stages that it goes through.
 import ./cover
-import ./leaving
 import ./link
 import ./marking
 import ./playback
@@ -10,6 +9,7 @@ import ./rules/levels { Level }
 import ./rules/puzzle { Puzzle }
 import ./rules/retry { Retry }
 import ./rules/review { judge }
+import ./waiting
 
 pub type Stage = designing | studying | gluing | watching | marking | peeling | reviewing
 
@@ -111,7 +111,7 @@ fn study() {
 pub fn glue_paper() { @stage = :gluing }
 
 task lay_paper {
-  run while @stage == :gluing and not leaving.is_asking
+  run while @stage == :gluing and not waiting.holds_gluing
 
   await cover.roll_on()
   playback.play_to(@move_count)

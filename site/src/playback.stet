@@ -2,6 +2,7 @@
 import json { Json }
 import storage
 import ./art/motion { travel_at }
+import ./waiting
 
 pub table Pace | label: Str | seconds_a_move: F64 {
   stepwise     | "By step"  | 2.8
@@ -18,11 +19,10 @@ pub live pace = @saved_pace.value
 // How many moves have been made. At 1.5, the second move is half over.
 pub var time = 0.0
 var destination = 0.0
-var is_suspended = false
 var runs_through = false
 
 pub live is_playing = @time != @destination
-pub live is_moving = @is_playing and not @is_suspended
+pub live is_moving = @is_playing and not waiting.holds_moves
 pub live moves_made = @time.floor().to_int_clamped(0, 999)
 pub live moves_begun = @time.ceil().to_int_clamped(0, 999)
 pub live is_mid_move = @moves_made != @moves_begun
@@ -53,8 +53,6 @@ pub fn play_or_pause(move_count: Int) {
   if @moves_made == move_count { jump_to(0.0) }
   play_to(move_count)
 }
-
-pub fn suspend(is_on: Bool) { @is_suspended = is_on }
 
 pub fn set_pace(chosen: Pace) { @saved_pace.set(chosen) }
 

@@ -1,10 +1,10 @@
 // The player lays out a design of their own, with the same markers that they answer with.
-import widgets/dialog
 import widgets/toasts
 import ./attention
 import ./game
 import ./marking
 import ./rules/design { Design, flaw_in }
+import ./waiting
 
 pub live flaw = flaw_in(marking.draft.pieces(), game.level.side)
 
@@ -13,12 +13,11 @@ pub live is_empty = marking.draft.pieces().is_empty()
 pub action clear_board() {
   skip if running
 
-  clears = await dialog.confirm(
+  clears = await waiting.ask(
     "Clear the board?",
     detail: "This design will be lost.",
     accept: "Clear",
     decline: "Keep it",
-    is_destructive: true,
   )
 
   if clears { marking.clear_design() }
@@ -26,8 +25,6 @@ pub action clear_board() {
   // An empty board disables the button, even if another tab emptied it, so the focus can't go back.
   if @is_empty { attention.focus_first_cell() }
 }
-
-pub live is_asking = clear_board.running
 
 pub fn use_design() {
   design = Design.of(marking.draft.pieces(), game.level.side) else return

@@ -5,11 +5,12 @@ import ../commands
 import ../rules/grid { Cell, Spot }
 import ../rules/moves { Move }
 import ../rules/pieces { Kind }
+import ../waiting
 import ./glass { PieceIcon }
 import ./guides { MoveIcon }
 
 pub view Help() {
-  <dialog.Dialog class="help" aria-label="How to play" on.close={commands.show_help(false)}>
+  <dialog.Dialog class="help" aria-label="How to play" on.close={waiting.show_help(false)}>
     <h2 tabindex="-1" autofocus>"How to play"</h2>
     <p>
       "Mosaic makers glue their tiles to paper, and turn the whole sheet over into place. "
@@ -32,7 +33,7 @@ pub view Help() {
       "turns a marker, and Delete takes it off."
     </p>
     <shortcuts.Sheet commands={commands.all}/>
-    <button class="primary" on.click={commands.show_help(false)}>"Got it"</button>
+    <button class="primary" on.click={waiting.show_help(false)}>"Got it"</button>
   </dialog.Dialog>
 }
 
