@@ -31,7 +31,8 @@ claim before record.add(level, is_first_look) {
     and is_first_look != game.has_looked_again
 }
 
-// There's no other way into the record, since nothing else is saved but the pace and the designs.
+// The page only saves to record a win, set the pace or keep a design. Where those last two may
+// write is for their own claims to say.
 claim never uses Storage except [Storage.get, record.add, playback.set_pace, designs.keep]
 
 // A kept design is only ever replaced by what's on the board in the workshop.
@@ -58,7 +59,9 @@ claim before game.begin(level, fresh, source) {
 }
 
 // No mosaic is dealt over a round that's under way, unless the player has agreed to leave it.
-claim before game.deal(_) { dialog.confirm returned true or not game.is_under_way }
+claim before game.deal(_) {
+  dialog.confirm(title: "Leave this round?") returned true or not game.is_under_way
+}
 
 // Whatever the question, the round and the shortcuts wait for it.
 claim never uses dialog.confirm except [waiting.ask]

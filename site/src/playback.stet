@@ -2,6 +2,7 @@
 import json { Json }
 import storage
 import ./art/motion { travel_at }
+import ./record
 import ./waiting
 
 pub table Pace | label: Str | seconds_a_move: F64 {
@@ -54,7 +55,14 @@ pub fn play_or_pause(move_count: Int) {
   play_to(move_count)
 }
 
-pub fn set_pace(chosen: Pace) { @saved_pace.set(chosen) }
+pub fn set_pace(chosen: Pace) {
+  // It doesn't use the record's slot, or give the record's key to `Storage.set`. No claim can see
+  // which key its own slot saves under, so that much is only tested.
+  claim never uses record.saved
+  claim before Storage.set(_, key, _) { key != "record" }
+
+  @saved_pace.set(chosen)
+}
 
 task advance {
   run while @is_moving
