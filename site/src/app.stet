@@ -3,11 +3,9 @@ import widgets/dialog
 import widgets/toasts
 import widgets/tooltips
 import ./commands
-import ./designs
 import ./game
 import ./leaving
 import ./link { BrowserCopier, Copier }
-import ./marking
 import ./playback
 import ./record
 import ./rules/draft { Draft }
@@ -18,6 +16,7 @@ import ./views/gallery { Gallery }
 import ./views/help { Help }
 import ./views/markers { CarriedMarker }
 import ./waiting
+import ./workshop
 
 with Copier = BrowserCopier {}
 
@@ -33,14 +32,14 @@ claim before record.add(level, is_first_look) {
 
 // The page only saves to record a win, set the pace or keep a design. Where those last two may
 // write is for their own claims to say.
-claim never uses Storage except [Storage.get, record.add, playback.set_pace, designs.keep]
+claim never uses Storage except [Storage.get, record.add, playback.set_pace, workshop.keep]
 
 // A kept design is only ever replaced by what's on the board in the workshop.
-claim before designs.keep(draft) { game.stage == :designing and draft == marking.draft }
+claim before workshop.keep(draft) { game.stage == :in_workshop and draft == workshop.draft }
 
 // Unless the player has said yes to clearing the board, a design is only saved after a marker has
 // been placed, turned or lifted.
-claim before designs.keep(_) {
+claim before workshop.keep(_) {
   dialog.confirm(title: "Clear the board?") returned true
     or Draft.tap called
     or Draft.aim called

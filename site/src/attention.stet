@@ -20,7 +20,7 @@ task follow_stage {
 fn arrive_at(stage: Stage) {
   match stage {
     :studying => arrive_at_study()
-    :designing | :marking => focus_first_cell()
+    :in_workshop | :marking => focus_first_cell()
     :gluing | :peeling => show_bench()
 
     // The Pause button and the verdict take the focus themselves, by `autofocus`.

@@ -1,7 +1,7 @@
 // Dragging a marker onto the board, from the tray or from another cell.
 import page
 import ./game
-import ./marking
+import ./markers
 import ./rules/grid { Cell }
 
 // Places are in pixels from the window's top left corner.
@@ -56,7 +56,7 @@ pub fn follow(event: PointerEvent) {
 pub fn release(event: PointerEvent) {
   if @drag?.pointer != event.id { return }
   if @carried is some(marker) {
-    marking.drop(marker, cell_under(event))
+    markers.drop(marker, cell_under(event))
     @ended_in_drop = true
   }
 
@@ -67,7 +67,7 @@ pub fn cancel() { @drag = none }
 
 fn cell_under(event: PointerEvent) -> Cell? {
   board = try page.rect("#board")
-  side = marking.draft.side
+  side = markers.draft.side
   column = ((event.client_x - board.x) / board.width * F64(side)).floor()
   row = ((event.client_y - board.y) / board.height * F64(side)).floor()
   cell = Cell { column: try column.to_int(), row: try row.to_int() }

@@ -1,7 +1,7 @@
 // The round that's being played, and the stages that it goes through.
+import ./answer
 import ./cover
 import ./link
-import ./marking
 import ./playback
 import ./record
 import ./rules/design { Design }
@@ -11,7 +11,7 @@ import ./rules/retry { Retry }
 import ./rules/review { judge }
 import ./waiting
 
-pub type Stage = designing | studying | gluing | watching | marking | peeling | reviewing
+pub type Stage = studying | gluing | watching | marking | peeling | reviewing | in_workshop
 
 // Only a puzzle that the page dealt counts toward the player's record.
 pub type Source = dealt | linked | homemade | retried
@@ -35,19 +35,18 @@ pub live move_under_way = if playback.is_mid_move {
 pub live is_under_way = match @stage {
   :gluing | :watching | :marking => true
   :studying => @has_looked_again
-  :designing | :peeling | :reviewing => false
+  :in_workshop | :peeling | :reviewing => false
 }
 
-pub live answer = marking.draft.pieces()
-pub live verdict = judge(@puzzle, @answer)
-pub live can_peel = @stage == :marking and marking.draft.waiting() is none
+pub live verdict = judge(@puzzle, answer.pieces)
+pub live can_peel = @stage == :marking and answer.is_complete
 
 // The board is drawn at the level's size, and the answer is judged at the design's.
-tested claim @puzzle.design.side == @level.side and marking.draft.side == @level.side
+tested claim @puzzle.design.side == @level.side and answer.draft.side == @level.side
 
 // No answer is judged with a piece left out, or with one from the workshop.
 tested claim if @stage is :peeling | :reviewing {
-  @answer.map(piece => piece.kind) == @puzzle.solution.map(piece => piece.kind)
+  answer.pieces.map(piece => piece.kind) == @puzzle.solution.map(piece => piece.kind)
 }
 
 // A win is in the record from the moment that it's handed in, so there's no way to leave without
@@ -79,22 +78,13 @@ fn begin(chosen: Level, fresh: Puzzle, from: Source) {
   @puzzle = fresh
   @source = from
   @has_looked_again = false
-  clear_marks()
+  answer.start_afresh(fresh.design)
 }
 
-fn clear_marks() {
-  marking.start(@puzzle.design.pieces.map(piece => piece.kind), @level.side)
-}
+// The workshop is a detour from Study. The puzzle waits there, unless a design takes its place.
+pub fn enter_workshop() { @stage = :in_workshop }
 
-pub fn start_designing() {
-  marking.open_design(@level.side)
-  @stage = :designing
-}
-
-pub fn stop_designing() {
-  clear_marks()
-  study()
-}
+pub fn leave_workshop() { study() }
 
 // The player's marks are kept while they take another look.
 pub fn look_again() {

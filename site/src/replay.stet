@@ -1,4 +1,5 @@
 // The see-through replay, once the paper is off.
+import ./answer
 import ./attention
 import ./game
 import ./playback
@@ -18,7 +19,7 @@ pub live has_ghosts = game.stage == :reviewing and game.verdict != :solved
 pub live ghosts = if @slip is some(slip) {
   Ghosts.making(slip, game.puzzle)
 } else {
-  Ghosts.traced_back(game.answer, game.puzzle)
+  Ghosts.traced_back(answer.pieces, game.puzzle)
 }
 
 // Ghosts whose tips weren't turned never leave the real pieces' cells, so they'd be hidden under

@@ -6,7 +6,7 @@ import ../replay
 import ../rules/grid { Side, column_name }
 import ../wording { move_name, parting, ruling }
 import ../workshop
-import ./designer { Axis }
+import ./axis { Axis }
 import ./guides { Guide }
 import ./layers { Backing, BareStones, Mosaic }
 import ./markers { Cells, Marks }
@@ -22,7 +22,7 @@ pub view Bench() {
       <Grain/>
       // While the paper is on, nothing of the mosaic is in the page.
       match game.stage {
-        :designing => {
+        :in_workshop => {
           <BareStones/>
           <Axis/>
           <Marks side={@side}/>
@@ -59,7 +59,7 @@ pub view Bench() {
 
 fn caption() -> Text {
   match game.stage {
-    :designing => ruling(workshop.flaw)
+    :in_workshop => ruling(workshop.flaw)
     :studying | :gluing => "Remember each piece’s cell, and the way its tip points."
     :watching => latest_move() else "Here come the moves."
     :marking | :peeling => "Which way up now?"

@@ -1,5 +1,6 @@
 // What the desk shows once the paper is off.
 import icons { Icon }
+import ../answer
 import ../game
 import ../leaving
 import ../record
@@ -34,7 +35,7 @@ fn reward() -> Text {
 }
 
 view FindingRow(piece: Piece) {
-  live finding = finding_for(piece, game.puzzle.solution, game.answer)
+  live finding = finding_for(piece, game.puzzle.solution, answer.pieces)
 
   <li>
     <PieceIcon kind={piece.kind} facing={piece.spot.facing}/>

@@ -5,11 +5,12 @@ import ../game { Stage }
 import ../link
 import ../playback
 import ../wording { spot_name }
+import ../workshop
 import ./debrief { Debrief }
-import ./designer { Designer }
 import ./glass { PieceIcon }
 import ./markers { Tray }
 import ./moves { MovesSoFar, PaceChoice }
+import ./workshop_desk { WorkshopDesk }
 
 pub view Desk() {
   <section class="desk" class.studying={game.stage == :studying}>
@@ -17,9 +18,9 @@ pub view Desk() {
       <h2>{game.level.title}</h2>
       <p>{subtitle()}</p>
     </hgroup>
-    if game.stage != :designing { <Steps/> }
+    if game.stage != :in_workshop { <Steps/> }
     match game.stage {
-      :designing => <Designer/>
+      :in_workshop => <WorkshopDesk/>
       :studying => <Study/>
       :gluing | :watching => <Watch/>
       :marking => <Mark/>
@@ -33,7 +34,7 @@ pub view Desk() {
 }
 
 fn subtitle() -> Str {
-  if game.stage == :designing { return "Lay out a design to play, or to send to a friend." }
+  if game.stage == :in_workshop { return "Lay out a design to play, or to send to a friend." }
   match game.source {
     :dealt => game.level.lesson
     :linked => "A puzzle from a link."
@@ -43,10 +44,10 @@ fn subtitle() -> Str {
 }
 
 table step_of(stage: Stage) -> Str {
-  :designing or :studying => "Study"
-  :gluing or :watching    => "Watch"
-  :marking                => "Mark"
-  :peeling or :reviewing  => "Reveal"
+  :in_workshop or :studying => "Study"
+  :gluing or :watching      => "Watch"
+  :marking                  => "Mark"
+  :peeling or :reviewing    => "Reveal"
 }
 
 view Steps() {
@@ -75,9 +76,9 @@ view Study() {
   <button class="primary big" on.click={game.glue_paper()}>"Glue on the paper"</button>
   <PaceChoice/>
   <div class="row extras">
-    // The workshop borrows the markers, which hold the player's answer during a second look.
+    // Using a design would drop the round without asking, and a second look is part of one.
     if not game.has_looked_again {
-      <button class="ghost small" on.click={game.start_designing()}>
+      <button class="ghost small" on.click={workshop.open()}>
         <Icon name={icons.pencil_ruler}/>
         "Lay your own"
       </button>

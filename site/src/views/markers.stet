@@ -3,14 +3,14 @@ import icons { Icon }
 import widgets/list_keys
 import ../art/layout { board_size }
 import ../dragging
-import ../marking
+import ../markers
 import ../rules/draft { Marker }
 import ../rules/grid { Cell, Facing, Side, all_cells }
 import ./glass { PieceIcon, PieceOnBoard }
 
 pub view Marks(side: Side) {
   <svg class="layer marks" viewBox="0 0 {board_size} {board_size}" aria-hidden="true">
-    for i, marker in marking.draft.markers key i {
+    for i, marker in markers.draft.markers key i {
       piece = marker.piece() else continue
       <g class.carried={dragging.carried == some(i)}><PieceOnBoard piece={piece} side={side}/></g>
     }
@@ -24,13 +24,13 @@ pub view Cells(side: Side) {
   <div class="layer cells" role="group" aria-label="Cells" style.--side={side}>
     for cell in all_cells(side) key cell {
       <Handle
-        marker={marking.draft.marker_on(cell)}
+        marker={markers.draft.marker_on(cell)}
         class="cell"
         id="cell-{cell.name()}"
         aria-label={cell_label(cell)}
         tabindex={if cell == @cursor { 0 } else { -1 }}
         on.focus={@cursor = cell}
-        on.tap={marking.tap(cell)}
+        on.tap={markers.tap(cell)}
         on.keydown={press_key(event, cell, side)}
       ></Handle>
     }
@@ -38,13 +38,13 @@ pub view Cells(side: Side) {
 }
 
 fn cell_label(cell: Cell) -> Text {
-  index = marking.draft.marker_on(cell) else return cell.name()
-  marker = marking.draft.markers[index]
+  index = markers.draft.marker_on(cell) else return cell.name()
+  marker = markers.draft.markers[index]
   "{cell.name()}, {marker.kind.name} pointing {marker.facing.name}"
 }
 
 fn press_key(event: KeyEvent, cell: Cell, side: Side) {
-  if event.key is "Delete" | "Backspace" { return marking.clear(cell) }
+  if event.key is "Delete" | "Backspace" { return markers.lift_from(cell) }
   next = if list_keys.move_for(event.key, :row) is some(move) {
     Cell { ..cell, column: step(move, cell.column, side) }
   } else {
@@ -78,7 +78,7 @@ view Handle(marker: Size?, on.tap, children: view(), ...button) {
 // The marker that's under the pointer during a drag.
 pub view CarriedMarker() {
   drag = dragging.drag else return
-  marker = marking.draft.markers.get(drag.marker) else return
+  marker = markers.draft.markers.get(drag.marker) else return
 
   if drag.has_moved {
     <div class="in-hand" style.translate="{drag.at.0}px {drag.at.1}px">
@@ -89,20 +89,20 @@ pub view CarriedMarker() {
 
 pub view Tray() {
   <ul class="rows tray">
-    for i, marker in marking.draft.markers key i { <TrayRow index={i} marker={marker}/> }
+    for i, marker in markers.draft.markers key i { <TrayRow index={i} marker={marker}/> }
   </ul>
 }
 
 view TrayRow(index: Size, marker: Marker) {
   live name = marker_name(index)
 
-  <li class.held={index == marking.draft.held}>
+  <li class.held={index == markers.draft.held}>
     <Handle
       marker={index}
       class="marker"
       aria-label="Pick up the {@name}"
-      aria-pressed={index == marking.draft.held}
-      on.tap={marking.hold(index)}
+      aria-pressed={index == markers.draft.held}
+      on.tap={markers.hold(index)}
     >
       <PieceIcon kind={marker.kind} facing={marker.facing}/>
       <span>
@@ -118,7 +118,7 @@ view TrayRow(index: Size, marker: Marker) {
           class="icon"
           aria-label="Point the {@name} {facing.name}"
           aria-pressed={facing == marker.facing}
-          on.click={marking.aim(index, facing)}
+          on.click={markers.aim(index, facing)}
         >
           <Icon name={icons.arrow_up} style.rotate="{facing.degrees}deg"/>
         </button>
@@ -129,7 +129,7 @@ view TrayRow(index: Size, marker: Marker) {
 
 // Twins are numbered, as in "fish" and "fish 2", so that their controls can be told apart.
 fn marker_name(index: Size) -> Text {
-  kind = marking.draft.markers[index].kind
-  earlier = marking.draft.markers[..index].count(marker => marker.kind == kind)
+  kind = markers.draft.markers[index].kind
+  earlier = markers.draft.markers[..index].count(marker => marker.kind == kind)
   if earlier == 0 { kind.name } else { "{kind.name} {earlier + 1}" }
 }
