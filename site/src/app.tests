@@ -1,5 +1,6 @@
 import test_tabs { BrowserTab, css, open_tab, wait }
-import ./playing { mark, open_puzzle, peel, teapot, watch_moves }
+import ./playing { open_puzzle, peel, review_of, watch_moves }
+import ./samples { teapot, teapot_without_move_1 }
 
 with test_tabs
 
@@ -101,10 +102,7 @@ test "in a real browser, each move carries a piece to the very place where it's 
   set_time_limit(2m)
   moves = "flip-left-top_bottom~turn-bottom_left-clockwise~swap-left_right~flip-whole-left_right"
     + "~swap-top_bottom~turn-whole-counterclockwise"
-  tab = open_puzzle("mountain.leaf-A2-right.{moves}")
-  watch_moves(tab)
-  tab.click("A1")
-  peel(tab)
+  tab = review_of("mountain.leaf-A2-right.{moves}", "leaf A1 up")
   for made in 1..=6 {
     tab.type("Moves made", "{made - 1}.95")
     carried = center_of(tab, css(".real .body"))
@@ -136,10 +134,6 @@ test "clicking at random breaks nothing, from the start" {
 
 test "clicking at random breaks nothing, from a review" {
   set_time_limit(3m)
-  tab = open_puzzle(teapot)
-  watch_moves(tab)
-  mark(tab, "fish", ("C1", "down"))
-  mark(tab, "bird", ("A2", "right"))
-  peel(tab)
+  tab = review_of(teapot, teapot_without_move_1)
   tab.run_random_steps(60)
 }

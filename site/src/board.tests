@@ -1,6 +1,6 @@
 // Plays whole rounds of dealt puzzles, and compares what the board draws with the proved rules.
 import test_tabs { BrowserTab, css }
-import ./playing { mark, open_puzzle, peel, watch_moves }
+import ./playing { mark, marks_for, open_puzzle, peel, review_of, watch_moves }
 import ./rules/grid { Cell }
 import ./rules/levels { Level }
 import ./rules/pieces { Piece, carry_all }
@@ -11,14 +11,6 @@ import ./rules/spelling { spell }
 import ./wording { badge_text }
 
 with test_tabs
-
-fn mark_all(tab: BrowserTab, answer: [Piece]) {
-  for i, piece in answer {
-    is_twin = answer[..i].any(other => other.kind == piece.kind)
-    name = piece.kind.name + if is_twin { " 2" } else { "" }
-    mark(tab, name, (piece.spot.cell.name(), piece.spot.facing.name))
-  }
-}
 
 // The board is 240 units across.
 fn on_cell(cell: Cell, side: Int) -> Text {
@@ -58,7 +50,7 @@ fn play_with_slip(level: Level, puzzle: Puzzle, slip: Slip) {
   expect_paper(tab, Sheet(side).after_all(moves))
   steps = slip.applied_to(moves)
   answer = follow(design, steps, side)
-  mark_all(tab, answer)
+  mark(tab, marks_for(answer))
   expect_pieces(tab, ".marks", answer, side)
   peel(tab)
   expect_pieces(tab, ".ghosts", answer, side)
@@ -100,10 +92,7 @@ test "on the largest mosaic, the ghosts make each of the other sorts of slip" {
 
 test "partway through any move, every tile and piece is drawn once" {
   puzzle = Level.rooster.deal(1)
-  tab = open_puzzle(spell(:rooster, puzzle))
-  watch_moves(tab)
-  mark_all(tab, puzzle.design.pieces)
-  peel(tab)
+  tab = review_of(spell(:rooster, puzzle), marks_for(puzzle.design.pieces))
   for made in 0..puzzle.moves.size {
     tab.type("Moves made", "{made}.6")
 

@@ -1,6 +1,7 @@
 import test_tabs { BrowserTab, css, open_tab }
 import ./commands
-import ./playing { mark, open_puzzle, peel, pieces_in, teapot, watch_moves }
+import ./playing { mark, open_puzzle, peel, pieces_in, tap_beside_question, watch_moves }
+import ./samples { teapot }
 
 with test_tabs
 
@@ -11,16 +12,16 @@ fn lay_your_own(tab: BrowserTab, mosaic: Str) {
   tab.click("Lay your own")
 }
 
-fn lay(tab: BrowserTab, name: Str, spot: (Str, Str)) {
-  tab.click("Pick up the {name}")
-  mark(tab, name, spot)
+fn lay(tab: BrowserTab, one_mark: Str) {
+  tab.click("Pick up the {one_mark.cut(' ').0}")
+  mark(tab, one_mark)
 }
 
 fn with_fish_and_bee() -> BrowserTab {
   tab = open_tab("/")
   lay_your_own(tab, "2. The Teapot")
-  lay(tab, "fish", ("B1", "left"))
-  lay(tab, "bee", ("C3", "down"))
+  lay(tab, "fish B1 left")
+  lay(tab, "bee C3 down")
   tab
 }
 
@@ -42,7 +43,7 @@ test "a design outlasts a reload, and is shared by the mosaics of its size" {
 test "neither the other size's design, a round's markers, a deal nor a link changes it" {
   tab = with_fish_and_bee()
   lay_your_own(tab, "7. The Mountain")
-  lay(tab, "leaf", ("F6", "up"))
+  lay(tab, "leaf F6 up")
   tab.click("Back")
   tab.click("2. The Teapot")
   watch_moves(tab)
@@ -83,7 +84,7 @@ test "clearing the board empties the kept design of that size alone" {
   tab = with_fish_and_bee()
   lay_your_own(tab, "7. The Mountain")
   expect tab.is_disabled("Clear the board")
-  lay(tab, "leaf", ("F6", "up"))
+  lay(tab, "leaf F6 up")
   lay_your_own(tab, "2. The Teapot")
   tab.click("Clear the board")
   tab.click("Clear")
@@ -100,8 +101,7 @@ test "clearing the board empties the kept design of that size alone" {
 test "Backspace takes off one twin, and clearing the board points the whole tray up again" {
   tab = open_puzzle(teapot)
   tab.click("Lay your own")
-  mark(tab, "fish", ("B1", "left"))
-  mark(tab, "fish 2", ("C3", "up"))
+  mark(tab, "fish B1 left, fish 2 C3 up")
   tab.press_in("C3, fish pointing up", "backspace")
   expect tab.count(css(".marks .piece")) == 1
   expect pieces_in(tab, ".marks") == ["fish on B1, pointing left"]
@@ -116,9 +116,7 @@ test "Keep it changes nothing, and a stray tap neither answers nor wakes the sho
   tab = with_fish_and_bee()
   kept = tab.stored(:local, "design-4")
   tab.click("Clear the board")
-  tab.point_at(css("dialog[open]"), -20.0, -20.0)
-  tab.pointer_down()
-  tab.pointer_up()
+  tap_beside_question(tab)
   for command in commands.all {
     tab.press(command.keys)
     expect tab.is_visible(question) and tab.count(css("dialog[open]")) == 1
@@ -145,8 +143,7 @@ test "if two tabs ask at once and one clears the board, the other still has a pl
 test "a symmetric design is kept too, and is still rejected" {
   tab = open_tab("/")
   lay_your_own(tab, "2. The Teapot")
-  mark(tab, "fish", ("A2", "right"))
-  mark(tab, "fish 2", ("D2", "left"))
+  mark(tab, "fish A2 right, fish 2 D2 left")
   tab.reload()
   tab.click("Lay your own")
   expect tab.is_visible("A2, fish pointing right") and tab.is_visible("D2, fish pointing left")
@@ -242,8 +239,8 @@ test "two tabs lay one design between them, and a third tab's round is left alon
   watch_moves(player)
   player.click("C4")
   for tab in [one, other] { tab.click("Lay your own") }
-  lay(one, "fish", ("B1", "left"))
-  lay(other, "bee", ("C3", "down"))
+  lay(one, "fish B1 left")
+  lay(other, "bee C3 down")
   expect pieces_in(one, ".marks") == fish_and_bee and pieces_in(other, ".marks") == fish_and_bee
   expect pieces_in(player, ".marks") == ["fish on C4, pointing up"]
 }
@@ -252,14 +249,14 @@ test "if the browser won't save a design, the page says so once, and holds it me
   tab = open_tab("/")
   tab.set_storage_full(true)
   tab.click("Lay your own")
-  lay(tab, "fish", ("B1", "left"))
+  lay(tab, "fish B1 left")
   expect tab.count(css(".toast")) == 1 and tab.has_text(css(".toast"), "wouldn’t save your design")
   tab.click("Back")
   tab.click("Lay your own")
   expect pieces_in(tab, ".marks") == ["fish on B1, pointing left"]
 
   tab.set_storage_full(false)
-  lay(tab, "bee", ("C3", "down"))
+  lay(tab, "bee C3 down")
   expect tab.stored(:local, "design-4") == saved_design
   tab.click("Back")
   tab.click("Lay your own")

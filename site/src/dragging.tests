@@ -1,5 +1,6 @@
 import test_tabs { BrowserTab, css, open_blank_tab }
-import ./playing { open_puzzle, pieces_in, teapot, watch_moves }
+import ./playing { open_puzzle, pieces_in, watch_moves }
+import ./samples { teapot }
 
 with test_tabs
 

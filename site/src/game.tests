@@ -1,14 +1,14 @@
 // The stages of a round.
 import test_tabs { BrowserTab, css, wait }
-import ./playing { mark, open_puzzle, teapot, watch_moves }
+import ./playing { mark, open_puzzle, watch_moves }
+import ./samples { teapot, teapot_solution }
 
 with test_tabs
 
 fn ready_to_peel() -> BrowserTab {
   tab = open_puzzle(teapot)
   watch_moves(tab)
-  mark(tab, "fish", ("C4", "up"))
-  mark(tab, "bird", ("A3", "right"))
+  mark(tab, teapot_solution)
   tab
 }
 

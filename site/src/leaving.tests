@@ -1,6 +1,7 @@
 import test_tabs { BrowserTab, css, wait }
 import ./commands
-import ./playing { mark, open_puzzle, peel, pieces_in, teapot, watch_moves }
+import ./playing { mark, open_puzzle, peel, pieces_in, tap_beside_question, watch_moves }
+import ./samples { teapot, teapot_solution }
 
 with test_tabs
 
@@ -9,13 +10,13 @@ const question = "Leave this round?"
 test "Escape keeps the round and its marks, and once it's over a mosaic deals at once" {
   tab = open_puzzle(teapot)
   watch_moves(tab)
-  mark(tab, "fish", ("C4", "up"))
+  mark(tab, "fish C4 up")
   tab.click("3. The Snail")
   expect tab.is_visible(question) and tab.is_focused("Keep playing")
   tab.press("escape")
   expect not tab.is_visible(question) and pieces_in(tab, ".marks") == ["fish on C4, pointing up"]
 
-  mark(tab, "bird", ("A3", "right"))
+  mark(tab, "bird A3 right")
   peel(tab)
   expect tab.is_visible("Every piece in its place")
   tab.click("3. The Snail")
@@ -75,8 +76,7 @@ fn play_until(goal: Point) -> BrowserTab {
       :marking => {
         tab.click("Go on")
         wait(10s)
-        mark(tab, "fish", ("C4", "up"))
-        mark(tab, "bird", ("A3", "right"))
+        mark(tab, teapot_solution)
       }
       :second_look => tab.click("Look again")
       :gluing_again => tab.click("Glue on the paper")
@@ -136,9 +136,7 @@ test "while it asks, neither time nor a shortcut changes the round, which then g
 test "a stray tap beside the question neither answers it nor wakes the shortcuts" {
   tab = play_until(:marking)
   tab.click("3. The Snail")
-  tab.point_at(css("dialog[open]"), -20.0, -20.0)
-  tab.pointer_down()
-  tab.pointer_up()
+  tap_beside_question(tab)
   tab.press("p")
   tab.click("Keep playing")
   expect tab.is_enabled("Peel off the paper")

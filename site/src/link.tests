@@ -1,5 +1,6 @@
 import test_tabs { css, open_tab, wait }
-import ./playing { icon_turns, open_puzzle, teapot, watch_moves }
+import ./playing { copy_link, icon_turns, open_puzzle, watch_moves }
+import ./samples { teapot }
 
 with test_tabs
 
@@ -24,10 +25,9 @@ test "the larger sheet's rulers name all of its columns and rows" {
 test "a copied link gives a friend the same puzzle" {
   tab = open_tab("/")
   tab.click("8. The Rooster")
-  tab.click("Copy a link")
+  spelling = copy_link(tab)
   expect tab.is_visible("Copied. Whoever opens it gets this very puzzle.")
-  (_, query) = (tab.copied() else "").cut('?')
-  friend = open_tab("/?{query else ""}", browser: "friend")
+  friend = open_tab("/?sheet={spelling}", browser: "friend")
   expect friend.count(css(".starts li")) == 4
   expect friend.texts(css(".starts li")) == tab.texts(css(".starts li"))
 }
@@ -74,8 +74,7 @@ test "a link that ended a sentence opens its puzzle, and is copied without the p
     tab.reload()
   }
 
-  tab.click("Copy a link")
-  expect tab.copied() == "https://page.test/?sheet={teapot}"
+  expect copy_link(tab) == teapot
 }
 
 const refusal = "That link is damaged, too long or not a fair puzzle, so here’s a fresh one."

@@ -1,5 +1,6 @@
 import test_tabs { BrowserTab, css }
-import ./playing { icon_turns, open_puzzle, pieces_in, teapot, watch_moves }
+import ./playing { icon_turns, open_puzzle, pieces_in, watch_moves }
+import ./samples { teapot }
 
 with test_tabs
 

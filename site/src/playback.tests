@@ -1,6 +1,7 @@
 // The pace of the moves.
 import test_tabs { wait }
-import ./playing { caption, open_puzzle, teapot }
+import ./playing { caption, open_puzzle }
+import ./samples { teapot }
 
 with test_tabs
 

@@ -1,13 +1,6 @@
-// What the page tests share.
+// The steps and questions that the page tests share. Their puzzles are in samples.tests.
 import test_tabs { BrowserTab, css, open_tab, wait }
-
-// The fish goes from A2 by D2 to C4, where it points up. The bird goes from B4 by C4 to A3, where
-// it points right.
-pub const teapot = "teapot.fish-A2-right~bird-B4-up.flip-whole-left_right~turn-whole-clockwise"
-
-// Two slips of different kinds give one answer here, which `answer_cat_with_two_slips` marks.
-const cat = "cat.fish-D3-up~bird-B1-right~leaf-D2-right"
-  + ".flip-whole-left_right~flip-left-top_bottom~turn-whole-counterclockwise"
+import ./rules/pieces { Piece }
 
 pub fn open_puzzle(spelling: Str) -> BrowserTab { open_tab("/?sheet={spelling}") }
 
@@ -19,10 +12,55 @@ pub fn watch_moves(tab: BrowserTab) {
   expect tab.is_visible("Which way up now?")
 }
 
-// Marks a piece in the cell, and pointing the way, that the pair gives.
-pub fn mark(tab: BrowserTab, name: Str, spot: (Str, Str)) {
-  tab.click("Point the {name} {spot.1}")
-  tab.click(spot.0)
+// Marks are written as in "fish C4 up, fish 2 A1 left, bird A3 right", in the tray's order.
+pub fn mark(tab: BrowserTab, marks: Str) {
+  for one in marks.split_text(", ") {
+    (rest, some(facing)) = one.cut_last(' ') else panic("a mark has no direction")
+    (name, some(cell)) = rest.cut_last(' ') else panic("a mark has no cell")
+    tab.click("Point the {name} {facing}")
+    tab.click(cell)
+  }
+}
+
+pub fn marks_for(pieces: [Piece]) -> Text {
+  var marks = List<Text>()
+  for i, piece in pieces {
+    twin = if pieces[..i].any(other => other.kind == piece.kind) { " 2" } else { "" }
+    marks.push("{piece.kind.name}{twin} {piece.spot.cell.name()} {piece.spot.facing.name}")
+  }
+
+  marks.join(", ")
+}
+
+pub fn peel(tab: BrowserTab) {
+  tab.click("Peel off the paper")
+  wait(3s)
+  expect tab.is_visible(css(".verdict"))
+}
+
+// Plays from Study to the review.
+pub fn give_answer(tab: BrowserTab, marks: Str) {
+  watch_moves(tab)
+  mark(tab, marks)
+  peel(tab)
+}
+
+pub fn review_of(spelling: Str, marks: Str) -> BrowserTab {
+  tab = open_puzzle(spelling)
+  give_answer(tab, marks)
+  tab
+}
+
+// Presses "Copy a link", and returns the puzzle that the link spells.
+pub fn copy_link(tab: BrowserTab) -> Text {
+  tab.click("Copy a link")
+  (tab.copied() else "").strip_prefix("https://page.test/?sheet=") else panic("no link was copied")
+}
+
+pub fn tap_beside_question(tab: BrowserTab) {
+  tab.point_at(css("dialog[open]"), -20.0, -20.0)
+  tab.pointer_down()
+  tab.pointer_up()
 }
 
 // What's drawn in one of the board's layers, as in "fish on A2, pointing up".
@@ -34,35 +72,6 @@ pub fn pieces_in(tab: BrowserTab, layer: Str) -> List<Text> {
   }
 
   found
-}
-
-// Watches the teapot's moves, marks its fish and its bird, and peels off the paper.
-pub fn answer_teapot(tab: BrowserTab, fish: (Str, Str), bird: (Str, Str)) {
-  watch_moves(tab)
-  mark(tab, "fish", fish)
-  mark(tab, "bird", bird)
-  peel(tab)
-}
-
-// Plays a linked puzzle up to its review. Each mark is a name, a cell and a direction, and they
-// come in the tray's order.
-pub fn review_of(spelling: Str, marks: [(Str, Str, Str)]) -> BrowserTab {
-  tab = open_puzzle(spelling)
-  watch_moves(tab)
-  for (name, cell, facing) in marks { mark(tab, name, (cell, facing)) }
-  peel(tab)
-  tab
-}
-
-// The answer fits leaving out move 1, or making move 3 the other way.
-pub fn answer_cat_with_two_slips() -> BrowserTab {
-  review_of(cat, [("fish", "C1", "left"), ("bird", "D3", "up"), ("leaf", "B1", "up")])
-}
-
-pub fn peel(tab: BrowserTab) {
-  tab.click("Peel off the paper")
-  wait(3s)
-  expect tab.is_visible(css(".verdict"))
 }
 
 // Sizes are rounded to a pixel when the page scrolls.

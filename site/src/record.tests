@@ -1,5 +1,6 @@
 import test_tabs { BrowserTab, css, open_tab, wait }
-import ./playing { answer_teapot, mark, open_puzzle, peel, teapot, verdict_on, watch_moves }
+import ./playing { mark, open_puzzle, peel, review_of, verdict_on, watch_moves }
+import ./samples { teapot, teapot_solution }
 
 with test_tabs
 
@@ -31,7 +32,7 @@ fn mark_the_sailboat(tab: BrowserTab, looks_again: Bool) {
     watch_moves(tab)
   }
 
-  mark(tab, "fish", (cell, facing))
+  mark(tab, "fish {cell} {facing}")
 }
 
 test "a first look earns a star, which is kept, and the page reopens on the next mosaic" {
@@ -166,14 +167,14 @@ test "an answer counts even if the page is reloaded while the paper is coming of
 test "a wrong answer earns nothing" {
   tab = open_tab("/")
   (cell, facing) = follow_the_fish(tab)
-  mark(tab, "fish", (cell, if facing == "up" { "down" } else { "up" }))
+  wrong_way = if facing == "up" { "down" } else { "up" }
+  mark(tab, "fish {cell} {wrong_way}")
   peel(tab)
   expect standings(tab)[0] == "not solved yet"
 }
 
 test "a linked puzzle earns nothing, since its answer may be known" {
-  tab = open_puzzle(teapot)
-  answer_teapot(tab, ("C4", "up"), ("A3", "right"))
+  tab = review_of(teapot, teapot_solution)
   expect tab.is_visible("Every piece in its place") and standings(tab)[1] == "not solved yet"
 }
 

@@ -1,10 +1,13 @@
-import test_tabs { BrowserTab, css, wait }
+import test_tabs { css, wait }
 import ./playing {
-  answer_cat_with_two_slips, answer_teapot, caption, captions, chosen_badge, open_puzzle, pieces_in,
-  teapot,
+  caption, captions, chosen_badge, copy_link, give_answer, marks_for, pieces_in, review_of,
 }
 import ./rules/pieces { carry_all }
 import ./rules/spelling { read_puzzle }
+import ./samples {
+  cat, cat_with_two_badges, teapot, teapot_mirrored, teapot_solution, teapot_with_a_stray_fish,
+  teapot_with_three_badges, teapot_without_move_2,
+}
 
 with test_tabs
 
@@ -12,14 +15,8 @@ const design: List<Text> = ["fish on A2, pointing right", "bird on B4, pointing 
 const flipped: List<Text> = ["fish on D2, pointing left", "bird on C4, pointing up"]
 const solution: List<Text> = ["fish on C4, pointing up", "bird on A3, pointing right"]
 
-fn after_answering(fish: (Str, Str), bird: (Str, Str)) -> BrowserTab {
-  tab = open_puzzle(teapot)
-  answer_teapot(tab, fish, bird)
-  tab
-}
-
 test "the ghosts keep up with the pieces until the skipped move, and then stay behind" {
-  tab = after_answering(("D2", "left"), ("C4", "up"))
+  tab = review_of(teapot, teapot_without_move_2)
   expect tab.texts(css(".moves li:last-child .badge")) == ["skipped?"]
   expect tab.count(css(".badge")) == 1
 
@@ -37,7 +34,7 @@ test "the ghosts keep up with the pieces until the skipped move, and then stay b
 }
 
 test "of several slips, the ghosts make the one whose move was chosen" {
-  tab = after_answering(("B1", "down"), ("D2", "left"))
+  tab = review_of(teapot, teapot_with_three_badges)
   expect tab.texts(css(".badge")) == ["other way?", "order?", "other way?"]
   tab.click(css(".moves li:first-child .move"))
   wait(10s)
@@ -49,7 +46,7 @@ test "of several slips, the ghosts make the one whose move was chosen" {
 }
 
 test "a badge chooses its slip and replays its move, by pointer or by keyboard" {
-  tab = after_answering(("B1", "down"), ("D2", "left"))
+  tab = review_of(teapot, teapot_with_three_badges)
   expect chosen_badge(tab) == "Move 1: other way?"
   match each("pointer", "enter", "space") {
     "pointer" => tab.click("Move 2: other way?")
@@ -69,7 +66,7 @@ test "a badge chooses its slip and replays its move, by pointer or by keyboard" 
 }
 
 test "the whole replay, the slider and a move with no badge all keep the choice" {
-  tab = answer_cat_with_two_slips()
+  tab = review_of(cat, cat_with_two_badges)
   tab.click("Move 3: other way?")
   tab.click("See the replay")
   wait(10s)
@@ -79,27 +76,20 @@ test "the whole replay, the slider and a move with no badge all keep the choice"
 }
 
 test "the move that was chosen in one review isn't still chosen in the next" {
-  tab = after_answering(("B1", "down"), ("D2", "left"))
+  tab = review_of(teapot, teapot_with_three_badges)
   tab.click(css(".moves li:last-child .move"))
   tab.click("Try another")
-  tab.click("Copy a link")
-  copied = tab.copied() else panic("no link was copied")
-  (_, puzzle) = read_puzzle(copied.cut('=').1 else "") else panic("the link can't be read")
+  (_, puzzle) = read_puzzle(copy_link(tab)) else panic("the link can't be read")
 
   // On any teapot, making either move the other way gives the same answer as exchanging them.
   slipped = [puzzle.moves[0].other_way(), puzzle.moves[1]]
-  spots = carry_all(puzzle.design.pieces, slipped, 4).map(piece => piece.spot)
-  answer_teapot(
-    tab,
-    (spots[0].cell.name(), spots[0].facing.name),
-    (spots[1].cell.name(), spots[1].facing.name),
-  )
+  give_answer(tab, marks_for(carry_all(puzzle.design.pieces, slipped, 4)))
   expect tab.texts(css(".badge")) == ["other way?", "order?", "other way?"]
   expect captions(tab, ["0.5"]) == ["Move 1: your picture may have gone the other way."]
 }
 
 test "the caption tells of the slip that the ghosts are making, and only at its move" {
-  tab = answer_cat_with_two_slips()
+  tab = review_of(cat, cat_with_two_badges)
   expect captions(tab, ["0", "0.5", "1.5", "2.5", "3"]) == [
     "This is how the mosaic began.",
     "Move 1: the sheet moves, but your picture may have stayed put.",
@@ -117,7 +107,7 @@ test "the caption tells of the slip that the ghosts are making, and only at its 
 }
 
 test "an answer that no slip explains is traced back, and no move is blamed" {
-  tab = after_answering(("A1", "up"), ("A3", "right"))
+  tab = review_of(teapot, teapot_with_a_stray_fish)
   expect tab.count(css(".badge")) == 0
   tab.type("Moves made", "0")
   expect pieces_in(tab, ".ghosts") == ["fish on D4, pointing right", "bird on B4, pointing up"]
@@ -125,13 +115,13 @@ test "an answer that no slip explains is traced back, and no move is blamed" {
 }
 
 test "a mirror image of the solution is traced back too" {
-  tab = after_answering(("B4", "up"), ("D3", "left"))
+  tab = review_of(teapot, teapot_mirrored)
   expect captions(tab, ["0"]) == ["To land on your marks, they’d have had to start on the dashes."]
   expect pieces_in(tab, ".ghosts") == ["fish on A3, pointing right", "bird on B1, pointing down"]
 }
 
 test "the replay plays through see-through paper, can be paused, and ends on the review" {
-  tab = after_answering(("A1", "up"), ("A3", "right"))
+  tab = review_of(teapot, teapot_with_a_stray_fish)
   tab.click("See the replay")
   wait(4s)
   tab.click("Pause")
@@ -144,13 +134,13 @@ test "the replay plays through see-through paper, can be paused, and ends on the
 }
 
 test "a right answer has no ghosts" {
-  tab = after_answering(("C4", "up"), ("A3", "right"))
+  tab = review_of(teapot, teapot_solution)
   tab.click("Play")
   expect pieces_in(tab, ".real") == design and pieces_in(tab, ".ghosts") == []
 }
 
 test "a smaller mosaic can be chosen in the middle of a replay" {
-  tab = after_answering(("D2", "left"), ("C4", "up"))
+  tab = review_of(teapot, teapot_without_move_2)
   tab.click(css(".moves li:last-child .move"))
   wait(1s)
   tab.click("1. The Sailboat")

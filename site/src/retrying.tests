@@ -1,22 +1,18 @@
 // Another go at a puzzle, from the review of a wrong answer.
 import test_tabs { BrowserTab, css, wait }
 import ./playing {
-  answer_teapot, chosen_badge, mark, open_puzzle, peel, pieces_in, review_of, teapot, verdict_on,
-  watch_moves,
+  chosen_badge, copy_link, give_answer, is_in_window, mark, open_puzzle, peel, pieces_in, review_of,
+  verdict_on, watch_moves,
+}
+import ./samples {
+  lighthouse, lighthouse_flipped_in_move_2, mountain, mountain_unturned_in_move_2, snail,
+  snail_with_five_badges, teapot, teapot_unturned_in_both_moves, teapot_with_three_badges,
 }
 
 with test_tabs
 
-const lighthouse = "lighthouse.fish-A2-right~bird-B4-up"
-  + ".turn-whole-clockwise~swap-top_bottom~flip-whole-left_right"
-
-// The answer takes move 2 for a flip.
-fn lighthouse_review() -> BrowserTab {
-  review_of(lighthouse, [("fish", "B4", "up"), ("bird", "D3", "left")])
-}
-
 fn another_go_at_the_lighthouse() -> BrowserTab {
-  tab = lighthouse_review()
+  tab = review_of(lighthouse, lighthouse_flipped_in_move_2)
   tab.click("Try again from move 2")
   tab
 }
@@ -34,13 +30,8 @@ fn expect_another_go(tab: BrowserTab, title: Str, pieces: [Str], moves: Str) {
   expect tab.has_text(css(".desk"), "while it makes {moves}.")
 }
 
-fn copied_sheet(tab: BrowserTab) -> Text {
-  tab.click("Copy a link")
-  (tab.copied() else "").strip_prefix("https://page.test/?sheet=") else panic("no link was copied")
-}
-
 test "another go starts at the slip, by pointer or by keyboard, and its link is the shorter one" {
-  tab = lighthouse_review()
+  tab = review_of(lighthouse, lighthouse_flipped_in_move_2)
   expect offers(tab) == ["Try again from move 2"]
   expect tab.texts(css(".desk .primary")) == ["See the replay"]
   match each("pointer", "enter", "space") {
@@ -51,7 +42,7 @@ test "another go starts at the slip, by pointer or by keyboard, and its link is 
   starts = ["fish on C1, pointing down", "bird on A2, pointing right"]
   expect_another_go(tab, "The Lighthouse", starts, "2 moves")
   expect tab.attribute(css(".tile:first-child"), "transform") == "translate(30 30) rotate(0)"
-  expect copied_sheet(tab)
+  expect copy_link(tab)
     == "lighthouse.fish-C1-down~bird-A2-right.swap-top_bottom~flip-whole-left_right"
 
   // The address no longer names a puzzle that isn't the one on the board.
@@ -64,8 +55,7 @@ test "it has the same solution, and a right answer isn't offered another" {
   expect tab.texts(css(".moves li"))
     == ["Swap the top and bottom halves", "Flip the sheet left to right"]
   expect tab.count(css("#board .piece")) == 0 and tab.is_disabled("Peel off the paper")
-  mark(tab, "fish", ("B3", "down"))
-  mark(tab, "bird", ("D4", "left"))
+  mark(tab, "fish B3 down, bird D4 left")
   expect tab.count(css("#board .piece")) == 2
   peel(tab)
   expect verdict_on(tab)[0] == "Every piece in its place" and offers(tab) == []
@@ -73,7 +63,7 @@ test "it has the same solution, and a right answer isn't offered another" {
 
 test "a wrong answer to another go can be tried again in its turn" {
   tab = another_go_at_the_lighthouse()
-  answer_teapot(tab, ("C3", "down"), ("A4", "right"))
+  give_answer(tab, "fish C3 down, bird A4 right")
   expect verdict_on(tab)[1] == "Leaving out move 2 gives exactly your answer."
   tab.click("Try again from move 2")
   starts = ["fish on C3, pointing down", "bird on A4, pointing right"]
@@ -83,10 +73,7 @@ test "a wrong answer to another go can be tried again in its turn" {
 }
 
 test "the button follows the chosen badge, and can be pressed during the replay" {
-  tab = review_of(
-    "snail.fish-A2-right~bird-B4-up.flip-whole-left_right~turn-whole-clockwise~flip-whole-left_right",
-    [("fish", "C1", "down"), ("bird", "A2", "right")],
-  )
+  tab = review_of(snail, snail_with_five_badges)
   expect offers(tab) == ["Try again from move 1"]
   tab.click("Move 3: other way?")
   expect offers(tab) == ["Try again from move 3"]
@@ -103,22 +90,19 @@ test "the button follows the chosen badge, and can be pressed during the replay"
 }
 
 test "with no slip named it starts from move 1, and the page asks before dropping it" {
-  tab = review_of(teapot, [("fish", "C4", "right"), ("bird", "A3", "up")])
+  tab = review_of(teapot, teapot_unturned_in_both_moves)
   expect verdict_on(tab)[0] == "Not quite"
   tab.click("Try again from move 1")
   starts = ["fish on A2, pointing right", "bird on B4, pointing up"]
   expect_another_go(tab, "The Teapot", starts, "2 moves")
-  expect copied_sheet(tab) == teapot
+  expect copy_link(tab) == teapot
   tab.click("Glue on the paper")
   tab.click("5. The Cat")
   expect tab.is_visible("Leave this round?")
 }
 
 test "it keeps the larger sheet, and after it Try another deals a whole puzzle" {
-  tab = review_of(
-    "mountain.fish-B2-right~bird-A5-up~leaf-D3-down.turn-middle-clockwise~flip-left-top_bottom",
-    [("fish", "E2", "down"), ("bird", "A2", "up"), ("leaf", "D4", "left")],
-  )
+  tab = review_of(mountain, mountain_unturned_in_move_2)
   tab.click("Try again from move 2")
   starts = ["fish on E2, pointing down", "bird on A5, pointing up", "leaf on D4, pointing left"]
   expect_another_go(tab, "The Mountain", starts, "1 move")
@@ -136,38 +120,33 @@ test "it keeps the larger sheet, and after it Try another deals a whole puzzle" 
 // The twins are mirror images before move 3 and before move 4.
 test "where the rest would be unfair, the button names the earlier move that it starts from" {
   moves = "flip-right-left_right~swap-top_bottom~turn-whole-clockwise"
-  tab = open_puzzle("whale.fish-A3-down~fish-C3-down.flip-whole-top_bottom~{moves}")
-  watch_moves(tab)
-  for cell in ["A4", "D4"] { tab.click(cell) }
-  peel(tab)
+  twins = "whale.fish-A3-down~fish-C3-down.flip-whole-top_bottom~{moves}"
+  tab = review_of(twins, "fish A4 up, fish 2 D4 up")
   expect chosen_badge(tab) == "Move 4: skipped?"
   tab.click("Try again from move 2")
-  expect copied_sheet(tab) == "whale.fish-A2-up~fish-C2-up.{moves}"
+  expect copy_link(tab) == "whale.fish-A2-up~fish-C2-up.{moves}"
 }
 
 test "a second look and a chosen badge aren't carried into another go" {
   tab = open_puzzle(teapot)
   watch_moves(tab)
   tab.click("Look again")
-  answer_teapot(tab, ("B1", "down"), ("D2", "left"))
+  give_answer(tab, teapot_with_three_badges)
   tab.click("Move 1: order?")
   tab.click("Try again from move 1")
   expect tab.is_visible("Lay your own")
-  answer_teapot(tab, ("B1", "down"), ("D2", "left"))
+  give_answer(tab, teapot_with_three_badges)
   expect chosen_badge(tab) == "Move 1: other way?"
 }
 
 test "the button fits a small phone, and a press brings the board and its heading into sight" {
   set_time_limit(2m)
-  tab = lighthouse_review()
+  tab = review_of(lighthouse, lighthouse_flipped_in_move_2)
   tab.resize(320, 640)
   box = tab.bounding_box("Try again from move 2")
   expect box.x >= 0.0 and box.x + box.width <= 320.0 and box.height >= 44.0
   expect not tab.overflows_horizontally("Try again from move 2")
   expect not tab.overflows_horizontally(css("html"))
   tab.click("Try again from move 2")
-  for part in ["#board", ".desk hgroup"] {
-    shown = tab.bounding_box(css(part))
-    expect shown.y > -1.0 and shown.y + shown.height < 641.0
-  }
+  for part in ["#board", ".desk hgroup"] { expect is_in_window(tab, part, 640) }
 }

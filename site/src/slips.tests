@@ -1,26 +1,16 @@
 // Each sort of slip, from the review's sentence to what the ghosts do, with answers worked by hand.
 import test_tabs { BrowserTab, css, open_tab, wait }
-import ./playing { captions, chosen_badge, pieces_in, review_of, teapot, verdict_on }
+import ./playing { captions, chosen_badge, pieces_in, review_of, verdict_on }
+import ./samples {
+  lighthouse, lighthouse_flipped_in_move_2, lone_fish, lone_fish_with_four_badges_on_move_1,
+  mountain, mountain_unturned_in_move_2, mountain_whole_sheet_in_move_1, snail,
+  snail_with_five_badges, teapot, teapot_unturned_in_both_moves, teapot_unturned_in_move_1,
+}
 
 with test_tabs
 
-const snail = "snail.fish-A2-right~bird-B4-up"
-  + ".flip-whole-left_right~turn-whole-clockwise~flip-whole-left_right"
-
 const whale = "whale.fish-A1-right~fish-C2-down~bee-B4-left"
   + ".turn-top_left-clockwise~swap-left_right~flip-whole-top_bottom"
-
-const lighthouse = "lighthouse.fish-A2-right~bird-B4-up"
-  + ".turn-whole-clockwise~swap-top_bottom~flip-whole-left_right"
-
-const mountain =
-  "mountain.fish-B2-right~bird-A5-up~leaf-D3-down" + ".turn-middle-clockwise~flip-left-top_bottom"
-
-fn fish_with_four_badges() -> BrowserTab {
-  review_of("mountain.fish-B2-down.flip-top_left-top_bottom~flip-middle-top_bottom", [
-    ("fish", "B5", "up"),
-  ])
-}
 
 // Each move's badges.
 fn badges(tab: BrowserTab) -> List<Text> {
@@ -36,7 +26,7 @@ fn fish_after(tab: BrowserTab, made: Int) -> List<Text> {
 }
 
 test "tips that weren't turned are named, and the ghost reaches its cell pointing as it did" {
-  tab = review_of(teapot, [("fish", "C4", "down"), ("bird", "A3", "right")])
+  tab = review_of(teapot, teapot_unturned_in_move_1)
   expect verdict_on(tab)[1] == "Not turning the tips in move 1 gives exactly your answer."
   expect badges(tab) == ["tips?", ""]
   expect fish_after(tab, 1) == ["fish on D2, pointing left", "fish on D2, pointing right"]
@@ -45,7 +35,7 @@ test "tips that weren't turned are named, and the ghost reaches its cell pointin
 }
 
 test "ghosts are drawn over the pieces, with a bold tip, just while they make a slip of the tips" {
-  tab = fish_with_four_badges()
+  tab = review_of(lone_fish, lone_fish_with_four_badges_on_move_1)
   expect tab.count(css(".ghosts ~ .real")) == 1 and not tab.is_visible(css(".ghosts .tip"))
   tab.click("Move 1: tips?")
   expect tab.count(css(".real ~ .ghosts")) == 1 and tab.is_visible(css(".ghosts .tip"))
@@ -54,7 +44,7 @@ test "ghosts are drawn over the pieces, with a bold tip, just while they make a 
 
 test "four badges on one move come in order, and fit a small phone" {
   set_time_limit(2m)
-  tab = fish_with_four_badges()
+  tab = review_of(lone_fish, lone_fish_with_four_badges_on_move_1)
   tab.resize(320, 640)
   expect badges(tab) == ["skipped? other way? tips? order?", "tips?"]
   expect not tab.overflows_horizontally(css("html"))
@@ -63,20 +53,21 @@ test "four badges on one move come in order, and fit a small phone" {
 }
 
 test "an answer that takes two slips is blamed on neither" {
-  tab = review_of(teapot, [("fish", "C4", "right"), ("bird", "A3", "up")])
+  tab = review_of(teapot, teapot_unturned_in_both_moves)
   expect verdict_on(tab) == ["Not quite", "No single slip gives your whole answer."]
   expect badges(tab) == ["", ""]
 }
 
 test "tips that weren't turned on one panel are named" {
-  tab = review_of(mountain, [("fish", "E2", "down"), ("bird", "A2", "up"), ("leaf", "D4", "left")])
+  tab = review_of(mountain, mountain_unturned_in_move_2)
   expect verdict_on(tab)[1] == "Not turning the tips in move 2 gives exactly your answer."
 }
 
 test "a link in which a slip of the tips gives the solution still opens, and can be solved" {
-  tab = review_of("teapot.fish-A2-up~bird-B4-down.flip-whole-left_right~turn-whole-clockwise", [
-    ("fish", "C4", "right"), ("bird", "A3", "left"),
-  ])
+  tab = review_of(
+    "teapot.fish-A2-up~bird-B4-down.flip-whole-left_right~turn-whole-clockwise",
+    "fish C4 right, bird A3 left",
+  )
 
   expect verdict_on(tab)[0] == "Every piece in its place" and badges(tab) == ["", ""]
 }
@@ -89,7 +80,7 @@ test "in a real browser, a ghost whose tip isn't turned stays with its piece, an
     ("turn-top_left-clockwise", "C1", "up"),
   )
 
-  tab = review_of("mountain.leaf-A1-{facing}.{move}", [("leaf", cell, facing)])
+  tab = review_of("mountain.leaf-A1-{facing}.{move}", "leaf {cell} {facing}")
   at_rest = tab.bounding_box(css(".ghosts .body"))
   for moment in ["0.2", "0.5", "0.6", "0.75", "0.95"] {
     tab.type("Moves made", moment)
@@ -104,7 +95,7 @@ test "in a real browser, a ghost whose tip isn't turned stays with its piece, an
 }
 
 test "a swap that was taken for a flip is named, and the ghosts flip" {
-  tab = review_of(lighthouse, [("fish", "B4", "up"), ("bird", "D3", "left")])
+  tab = review_of(lighthouse, lighthouse_flipped_in_move_2)
   expect verdict_on(tab)
     == ["One slip would explain it", "Taking move 2 for a flip gives exactly your answer."]
   expect badges(tab) == ["", "flipped?", ""]
@@ -113,9 +104,7 @@ test "a swap that was taken for a flip is named, and the ghosts flip" {
 }
 
 test "a panel's move that was made on the whole sheet is named, and every ghost makes it" {
-  tab = review_of(mountain, [
-    ("fish", "E2", "down"), ("bird", "B6", "right"), ("leaf", "D4", "left"),
-  ])
+  tab = review_of(mountain, mountain_whole_sheet_in_move_1)
   expect verdict_on(tab)[1] == "Making move 1 on the whole sheet gives exactly your answer."
   expect badges(tab) == ["whole sheet?", ""]
   expect captions(tab, ["0.5"])
@@ -124,12 +113,8 @@ test "a panel's move that was made on the whole sheet is named, and every ghost 
   expect pieces_in(tab, ".ghosts .panel-lifted").size == 3
 }
 
-fn snail_with_five_slips() -> BrowserTab {
-  review_of(snail, [("fish", "C1", "down"), ("bird", "A2", "right")])
-}
-
 test "every slip that fits is named in order, and the ghosts make the first" {
-  tab = snail_with_five_slips()
+  tab = review_of(snail, snail_with_five_badges)
   expect verdict_on(tab)[1]
     == "Making move 1 or 2 or 3 the other way gives exactly your answer. "
       + "Exchanging moves 1 and 2, or 2 and 3, gives exactly your answer."
@@ -139,7 +124,7 @@ test "every slip that fits is named in order, and the ghosts make the first" {
 }
 
 test "an exchange's badge replays both moves, and the ghosts make the later one first" {
-  tab = snail_with_five_slips()
+  tab = review_of(snail, snail_with_five_badges)
   tab.click("Move 2: order?")
   expect tab.value("Moves made") == "1" and chosen_badge(tab) == "Move 2: order?"
   wait(10s)
@@ -154,7 +139,7 @@ test "an exchange's badge replays both moves, and the ghosts make the later one 
 }
 
 test "a press on a move replays it alone, and chooses its first badge" {
-  tab = snail_with_five_slips()
+  tab = review_of(snail, snail_with_five_badges)
   tab.click("Move 2: order?")
   tab.click(css(".moves li:nth-child(2) .move"))
   wait(10s)
@@ -162,7 +147,7 @@ test "a press on a move replays it alone, and chooses its first badge" {
 }
 
 test "by step, an exchange is still replayed whole, and the full replay still waits after a move" {
-  tab = snail_with_five_slips()
+  tab = review_of(snail, snail_with_five_badges)
   open_tab("/").click("By step")
   tab.click("Move 1: order?")
   wait(10s)
@@ -173,18 +158,14 @@ test "by step, an exchange is still replayed whole, and the full replay still wa
 }
 
 test "an exchange is named whichever twin goes where" {
-  (one, other) = each((("A4", "left"), ("C4", "right")), (("C4", "right"), ("A4", "left")))
-  tab = review_of(whale, [
-    ("fish", one.0, one.1),
-    ("fish 2", other.0, other.1),
-    ("bee", "D1", "left"),
-  ])
+  twins = each("fish A4 left, fish 2 C4 right", "fish C4 right, fish 2 A4 left")
+  tab = review_of(whale, "{twins}, bee D1 left")
   expect verdict_on(tab)[1] == "Exchanging moves 1 and 2 gives exactly your answer."
   expect badges(tab) == ["order?", "", ""]
 }
 
 test "a right answer isn't told of an exchange that gives it too" {
-  tab = review_of(whale, [("fish", "A3", "up"), ("fish 2", "D4", "up"), ("bee", "D1", "left")])
+  tab = review_of(whale, "fish A3 up, fish 2 D4 up, bee D1 left")
   expect verdict_on(tab)
     == ["Every piece in its place", "You followed the sheet through every move."]
   expect badges(tab) == ["", "", ""]

@@ -1,6 +1,7 @@
 // Where the focus is when Study opens.
 import test_tabs { BrowserTab, css, open_tab, role }
-import ./playing { answer_teapot, is_in_window, open_puzzle, review_of, teapot, watch_moves }
+import ./playing { give_answer, is_in_window, open_puzzle, review_of, watch_moves }
+import ./samples { teapot, teapot_solution, teapot_without_move_2 }
 
 with test_tabs
 
@@ -8,7 +9,7 @@ with test_tabs
 fn is_on_words(tab: BrowserTab) -> Bool { tab.count(css("p:focus + .starts")) == 1 }
 
 test "another go opens with the focus on Study's words, and the keyboard goes on from there" {
-  tab = review_of(teapot, [("fish", "D2", "left"), ("bird", "C4", "up")])
+  tab = review_of(teapot, teapot_without_move_2)
   tab.resize(390, 664)
   tab.click("Try again from move 2")
   expect is_on_words(tab) and is_in_window(tab, "#board", 664)
@@ -33,8 +34,8 @@ fn open_at(screen: Screen) -> BrowserTab {
   match screen {
     :workshop => for target in ["Lay your own", css("#cell-B1")] { tab.click(target) }
     :marking => watch_moves(tab)
-    :wrong_answer => answer_teapot(tab, ("D2", "left"), ("C4", "up"))
-    :right_answer => answer_teapot(tab, ("C4", "up"), ("A3", "right"))
+    :wrong_answer => give_answer(tab, teapot_without_move_2)
+    :right_answer => give_answer(tab, teapot_solution)
   }
 
   tab

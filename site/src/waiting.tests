@@ -1,6 +1,7 @@
 // What waits while the help or a question is open.
 import test_tabs { BrowserTab, css, wait }
-import ./playing { caption, open_puzzle, teapot }
+import ./playing { caption, open_puzzle }
+import ./samples { teapot }
 
 with test_tabs
 

@@ -1,5 +1,6 @@
 import test_tabs { BrowserTab, css }
-import ./playing { mark, open_puzzle, pieces_in, teapot, watch_moves }
+import ./playing { mark, open_puzzle, pieces_in, watch_moves }
+import ./samples { teapot }
 
 with test_tabs
 
@@ -18,8 +19,7 @@ test "the workshop says how many pieces its tray has" {
 test "a symmetric design is rejected, with its axis, until the symmetry is broken" {
   tab = in_workshop(teapot)
   expect tab.is_disabled("Use this design")
-  mark(tab, "fish", ("A2", "right"))
-  mark(tab, "fish 2", ("D2", "left"))
+  mark(tab, "fish A2 right, fish 2 D2 left")
   expect tab.is_visible("Rejected. The pieces look the same when flipped left to right.")
   expect tab.attribute(css(".axis path:first-child"), "d") == "M0 -1.04 V1.04"
   expect tab.is_disabled("Use this design")
@@ -33,16 +33,16 @@ test "each symmetry of a pair of twins is named, and drawn where it lies" {
   // The first fish is on B1, pointing left. In a drawing, -1 -1 is the board's top left corner.
   ring = "M0 -0.2 A0.2 0.2 0 0 1 0 0.2 A0.2 0.2 0 0 1 0 -0.2"
   (twin, name, axis) = each(
-    (("C1", "right"), "flipped left to right", "M0 -1.04 V1.04"),
-    (("B4", "left"), "flipped top to bottom", "M-1.04 0 H1.04"),
-    (("A2", "up"), "flipped over the diagonal from the top left", "M-1.03 -1.03 L1.03 1.03"),
-    (("D3", "down"), "flipped over the diagonal from the bottom left", "M-1.03 1.03 L1.03 -1.03"),
-    (("C4", "right"), "given half a turn", ring),
+    ("fish 2 C1 right", "flipped left to right", "M0 -1.04 V1.04"),
+    ("fish 2 B4 left", "flipped top to bottom", "M-1.04 0 H1.04"),
+    ("fish 2 A2 up", "flipped over the diagonal from the top left", "M-1.03 -1.03 L1.03 1.03"),
+    ("fish 2 D3 down", "flipped over the diagonal from the bottom left", "M-1.03 1.03 L1.03 -1.03"),
+    ("fish 2 C4 right", "given half a turn", ring),
   )
 
   tab = in_workshop(teapot)
-  mark(tab, "fish", ("B1", "left"))
-  mark(tab, "fish 2", twin)
+  mark(tab, "fish B1 left")
+  mark(tab, twin)
   expect tab.texts(css(".caption")) == ["Rejected. The pieces look the same when {name}."]
   expect tab.attribute(css(".axis path:first-child"), "d") == axis
   expect tab.attribute(css(".axis path:last-child"), "d") == axis
@@ -51,8 +51,7 @@ test "each symmetry of a pair of twins is named, and drawn where it lies" {
 
 test "a design is judged on its own mosaic's sheet" {
   tab = in_workshop("mountain.fish-A1-up.swap-left_right")
-  mark(tab, "fish", ("A2", "right"))
-  mark(tab, "fish 2", ("D2", "left"))
+  mark(tab, "fish A2 right, fish 2 D2 left")
   expect not tab.is_disabled("Use this design")
   tab.click("Pick up the fish 2")
   tab.click("F2")
@@ -62,7 +61,7 @@ test "a design is judged on its own mosaic's sheet" {
 test "the player's design is the one that's played, with only the pieces that were set down" {
   tab = in_workshop(teapot)
   tab.click("Pick up the bee")
-  mark(tab, "bee", ("C1", "left"))
+  mark(tab, "bee C1 left")
   tab.click("Use this design")
   expect tab.texts(css(".starts li")) == ["The bee starts on C1, pointing left."]
   expect tab.address() == "/"

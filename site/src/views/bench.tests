@@ -1,5 +1,6 @@
 import test_tabs { BrowserTab, css, wait }
-import ../playing { is_in_window, mark, open_puzzle, peel, teapot, watch_moves }
+import ../playing { give_answer, is_in_window, open_puzzle, peel }
+import ../samples { teapot, teapot_without_move_2 }
 
 with test_tabs
 
@@ -53,7 +54,8 @@ test "whatever sets the sheet moving, the player can see it" {
   }
 }
 
-fn expect_board_and_verdict(tab: BrowserTab, height: Int, least_board_width: F64) {
+fn expect_board_and_verdict(tab: BrowserTab, headline: Str, height: Int, least_board_width: F64) {
+  expect tab.texts(css(".verdict h3")) == [headline]
   for part in ["#board", ".along-top", ".verdict h3"] { expect is_in_window(tab, part, height) }
   expect tab.bounding_box(css("#board")).width >= least_board_width
   expect tab.is_focused(css(".verdict")) and not tab.overflows_horizontally(css("html"))
@@ -64,12 +66,8 @@ test "on a phone that's held sideways, the board and the verdict are in sight to
   (width, height, board_width) = each((667, 325, 173.0), (740, 360, 208.0), (844, 390, 238.0))
   tab = open_puzzle(teapot)
   tab.resize(width, height)
-  watch_moves(tab)
-  mark(tab, "fish", ("D2", "left"))
-  mark(tab, "bird", ("C4", "up"))
-  peel(tab)
-  expect tab.texts(css(".verdict h3")) == ["One slip would explain it"]
-  expect_board_and_verdict(tab, height, board_width)
+  give_answer(tab, teapot_without_move_2)
+  expect_board_and_verdict(tab, "One slip would explain it", height, board_width)
 }
 
 const rooster = "rooster.fish-B2-down~bird-E6-left~leaf-F6-up~bee-D2-up.swap-top_bottom"
@@ -78,20 +76,10 @@ const rooster = "rooster.fish-B2-down~bird-E6-left~leaf-F6-up~bee-D2-up.swap-top
 
 // The slip's answer fits four sorts of slip, which makes the longest verdict in 1,500 deals.
 table Answer | headline: Str                 | marks: Str {
-  solution   | "Every piece in its place"    | "E5-down C5-up C6-left E3-left"
-  slip       | "One slip would explain it"   | "E5-up C5-up C6-left E3-left"
-  mirrored   | "Right pattern, wrong way up" | "E5-right E3-left F3-up C5-up"
-  wild       | "Not quite"                   | "A1-up B1-up C1-up D1-up"
-}
-
-fn answer_rooster(tab: BrowserTab, answer: Answer) {
-  watch_moves(tab)
-  for i, spot in answer.marks.words().list() {
-    mark(tab, ["fish", "bird", "leaf", "bee"][i], (spot[..2], spot[3..]))
-  }
-
-  peel(tab)
-  expect tab.texts(css(".verdict h3")) == [answer.headline]
+  solution   | "Every piece in its place"    | "fish E5 down, bird C5 up, leaf C6 left, bee E3 left"
+  slip       | "One slip would explain it"   | "fish E5 up, bird C5 up, leaf C6 left, bee E3 left"
+  mirrored   | "Right pattern, wrong way up" | "fish E5 right, bird E3 left, leaf F3 up, bee C5 up"
+  wild       | "Not quite"                   | "fish A1 up, bird B1 up, leaf C1 up, bee D1 up"
 }
 
 test "whatever the verdict on the largest mosaic, a sideways phone shows it with the board" {
@@ -99,8 +87,9 @@ test "whatever the verdict on the largest mosaic, a sideways phone shows it with
   (width, height, board_width) = each((667, 325, 173.0), (740, 360, 208.0), (844, 390, 238.0))
   tab = open_puzzle(rooster)
   tab.resize(width, height)
-  answer_rooster(tab, Answer.all[each(0..Answer.all.size)])
-  expect_board_and_verdict(tab, height, board_width)
+  answer = Answer.all[each(0..Answer.all.size)]
+  give_answer(tab, answer.marks)
+  expect_board_and_verdict(tab, answer.headline, height, board_width)
 }
 
 test "on other screens too, the longest verdict leaves the board in sight, and no smaller" {
@@ -110,6 +99,6 @@ test "on other screens too, the longest verdict leaves the board in sight, and n
   tab.resize(width, height)
   tab.set_reduced_motion(each(false, true))
   board_width = tab.bounding_box(css("#board")).width
-  answer_rooster(tab, :slip)
-  expect_board_and_verdict(tab, height, board_width)
+  give_answer(tab, Answer.slip.marks)
+  expect_board_and_verdict(tab, Answer.slip.headline, height, board_width)
 }

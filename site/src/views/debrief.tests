@@ -1,16 +1,11 @@
-import test_tabs { BrowserTab, css }
-import ../playing {
-  answer_cat_with_two_slips, answer_teapot, icon_turns, open_puzzle, peel, pieces_in, review_of,
-  teapot, verdict_on, watch_moves,
+import test_tabs { css }
+import ../playing { icon_turns, open_puzzle, pieces_in, review_of, verdict_on, watch_moves }
+import ../samples {
+  cat, cat_with_two_badges, teapot, teapot_mirrored, teapot_solution, teapot_unturned_in_move_1,
+  teapot_with_three_badges, teapot_without_move_1,
 }
 
 with test_tabs
-
-fn after_answering(fish: (Str, Str), bird: (Str, Str)) -> BrowserTab {
-  tab = open_puzzle(teapot)
-  answer_teapot(tab, fish, bird)
-  tab
-}
 
 test "the paper stays on until every piece is marked" {
   tab = open_puzzle(teapot)
@@ -22,7 +17,7 @@ test "the paper stays on until every piece is marked" {
 }
 
 test "the right answer is praised, shown on the bare mosaic, and leads on" {
-  tab = after_answering(("C4", "up"), ("A3", "right"))
+  tab = review_of(teapot, teapot_solution)
   expect verdict_on(tab)
     == ["Every piece in its place", "You followed the sheet through every move."]
   expect pieces_in(tab, ".real") == ["fish on C4, pointing up", "bird on A3, pointing right"]
@@ -35,13 +30,13 @@ test "the right answer is praised, shown on the bare mosaic, and leads on" {
 }
 
 test "the last mosaic has no next one to lead on to" {
-  tab = review_of("rooster.fish-A1-up.flip-whole-top_bottom", [("fish", "A6", "down")])
+  tab = review_of("rooster.fish-A1-up.flip-whole-top_bottom", "fish A6 down")
   expect verdict_on(tab)[0] == "Every piece in its place"
   expect tab.is_visible("Try another") and not tab.is_visible("Next mosaic")
 }
 
 test "a skipped move is named when leaving it out gives the whole answer" {
-  tab = after_answering(("C1", "down"), ("A2", "right"))
+  tab = review_of(teapot, teapot_without_move_1)
   expect verdict_on(tab)
     == ["One slip would explain it", "Leaving out move 1 gives exactly your answer."]
   expect tab.texts(css(".findings div > *"))
@@ -51,19 +46,19 @@ test "a skipped move is named when leaving it out gives the whole answer" {
 }
 
 test "no move is named when one direction differs from what skipping it gives" {
-  tab = after_answering(("C1", "down"), ("A2", "left"))
+  tab = review_of(teapot, "fish C1 down, bird A2 left")
   expect verdict_on(tab) == ["Not quite", "No single slip gives your whole answer."]
 }
 
 test "two slips that give the same answer are both named" {
-  tab = after_answering(("B1", "down"), ("D2", "left"))
+  tab = review_of(teapot, teapot_with_three_badges)
   expect verdict_on(tab)[1]
     == "Making move 1 or 2 the other way gives exactly your answer. "
       + "Exchanging moves 1 and 2 gives exactly your answer."
 }
 
 test "slips of both kinds are each named as their own kind" {
-  tab = answer_cat_with_two_slips()
+  tab = review_of(cat, cat_with_two_badges)
   expect verdict_on(tab)[1]
     == "Leaving out move 1 gives exactly your answer. "
       + "Making move 3 the other way gives exactly your answer."
@@ -75,23 +70,24 @@ test "slips of both kinds are each named as their own kind" {
 }
 
 test "a mirror image of the solution is called one" {
-  tab = after_answering(("B4", "up"), ("D3", "left"))
+  tab = review_of(teapot, teapot_mirrored)
   expect verdict_on(tab)[1].starts_with("You marked the real pattern, flipped left to right.")
 }
 
 test "each flip and turn of the solution is called by its own name" {
+  set_time_limit(2m)
+
   // The fish lands on C2, pointing right, and the bird on D4, pointing up.
-  for (fish, bird, name) in [
-    (("B2", "left"), ("A4", "up"), "flipped left to right"),
-    (("C3", "right"), ("D1", "down"), "flipped top to bottom"),
-    (("B3", "down"), ("D4", "left"), "flipped over the diagonal from the top left"),
-    (("C2", "up"), ("A1", "right"), "flipped over the diagonal from the bottom left"),
-    (("B3", "left"), ("A1", "down"), "given half a turn"),
-    (("C3", "down"), ("A4", "right"), "turned clockwise"),
-    (("B2", "up"), ("D1", "left"), "turned counterclockwise"),
+  for (marks, name) in [
+    ("fish B2 left, bird A4 up", "flipped left to right"),
+    ("fish C3 right, bird D1 down", "flipped top to bottom"),
+    ("fish B3 down, bird D4 left", "flipped over the diagonal from the top left"),
+    ("fish C2 up, bird A1 right", "flipped over the diagonal from the bottom left"),
+    ("fish B3 left, bird A1 down", "given half a turn"),
+    ("fish C3 down, bird A4 right", "turned clockwise"),
+    ("fish B2 up, bird D1 left", "turned counterclockwise"),
   ] {
-    tab = open_puzzle("teapot.fish-A2-right~bird-B4-up.swap-left_right")
-    answer_teapot(tab, fish, bird)
+    tab = review_of("teapot.fish-A2-right~bird-B4-up.swap-left_right", marks)
     expect verdict_on(tab) == [
       "Right pattern, wrong way up",
       "You marked the real pattern, {name}. " + "No single slip gives your whole answer.",
@@ -102,27 +98,18 @@ test "each flip and turn of the solution is called by its own name" {
 }
 
 test "a piece in the right cell still has to point the right way" {
-  tab = after_answering(("C4", "down"), ("A3", "right"))
+  tab = review_of(teapot, teapot_unturned_in_move_1)
   expect tab.texts(css(".findings small"))
     == ["Right cell, but you pointed it down.", "Just as you marked it."]
   expect tab.count(css(".findings li:first-child .danger, .findings li:last-child .success")) == 2
 }
 
 test "when both twins are missed, neither mark is taken for one of them alone" {
-  tab = open_puzzle("whale.fish-A1-up~fish-B1-left.swap-top_bottom")
-  watch_moves(tab)
-  tab.click("C2")
-  tab.click("D4")
-  peel(tab)
+  tab = review_of("whale.fish-A1-up~fish-B1-left.swap-top_bottom", "fish C2 up, fish 2 D4 up")
   expect tab.texts(css(".findings small")) == ["You marked C2 and D4.", "You marked C2 and D4."]
 }
 
 test "twins can be marked in either order" {
-  tab = open_puzzle("whale.fish-A1-up~fish-B1-left.swap-top_bottom")
-  watch_moves(tab)
-  tab.click("Point the fish left")
-  tab.click("B3")
-  tab.click("A3")
-  peel(tab)
+  tab = review_of("whale.fish-A1-up~fish-B1-left.swap-top_bottom", "fish B3 left, fish 2 A3 up")
   expect verdict_on(tab)[0] == "Every piece in its place"
 }

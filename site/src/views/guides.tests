@@ -1,5 +1,5 @@
 import test_tabs { BrowserTab, css, wait }
-import ../playing { open_puzzle, peel, watch_moves }
+import ../playing { open_puzzle, peel, review_of, watch_moves }
 import ../rules/grid { Cell }
 import ../rules/levels { Level }
 
@@ -15,11 +15,7 @@ const six_moves = [
 ]
 
 fn in_review() -> BrowserTab {
-  tab = open_puzzle("mountain.leaf-A1-right.{six_moves.join("~")}")
-  watch_moves(tab)
-  tab.click("A1")
-  peel(tab)
-  tab
+  review_of("mountain.leaf-A1-right.{six_moves.join("~")}", "leaf A1 up")
 }
 
 // An attribute of a part of the guide, as each move in turn is announced.

@@ -1,6 +1,7 @@
 // art/motion.tests checks each move's pose. These check that each layer is given the right move.
 import test_tabs { BrowserTab, css, wait }
-import ../playing { answer_teapot, open_puzzle, teapot }
+import ../playing { caption, open_puzzle, review_of }
+import ../samples { teapot, teapot_with_three_badges }
 
 with test_tabs
 
@@ -56,10 +57,7 @@ test "the paper that the player watches goes the way that each move's name says"
 
 test "in the replay the stones and the glass travel together, and the ghosts go their own way" {
   set_time_limit(2m)
-  tab = open_puzzle(teapot)
-
-  // Making either move the other way gives this answer.
-  answer_teapot(tab, ("B1", "down"), ("D2", "left"))
+  tab = review_of(teapot, teapot_with_three_badges)
   for (slip_at, moment, real, imagined) in [
     (1, "0.8", "rotateY", "rotateX"),
     (1, "1.8", "rotate", "rotate"),

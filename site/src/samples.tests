@@ -1,0 +1,40 @@
+// Linked puzzles that the page tests share, with answers that were worked out by hand.
+
+// The fish goes from A2 by D2 to C4, and the bird from B4 by C4 to A3.
+pub const teapot = "teapot.fish-A2-right~bird-B4-up.flip-whole-left_right~turn-whole-clockwise"
+pub const teapot_solution = "fish C4 up, bird A3 right"
+pub const teapot_without_move_1 = "fish C1 down, bird A2 right"
+pub const teapot_without_move_2 = "fish D2 left, bird C4 up"
+pub const teapot_unturned_in_move_1 = "fish C4 down, bird A3 right"
+pub const teapot_unturned_in_both_moves = "fish C4 right, bird A3 up"
+pub const teapot_mirrored = "fish B4 up, bird D3 left"
+pub const teapot_with_a_stray_fish = "fish A1 up, bird A3 right"
+
+// Making either move the other way gives this, and so does exchanging them.
+pub const teapot_with_three_badges = "fish B1 down, bird D2 left"
+
+pub const snail = "snail.fish-A2-right~bird-B4-up"
+  + ".flip-whole-left_right~turn-whole-clockwise~flip-whole-left_right"
+
+// Making any move the other way gives this, and so does either exchange.
+pub const snail_with_five_badges = "fish C1 down, bird A2 right"
+
+pub const lighthouse = "lighthouse.fish-A2-right~bird-B4-up"
+  + ".turn-whole-clockwise~swap-top_bottom~flip-whole-left_right"
+
+pub const lighthouse_flipped_in_move_2 = "fish B4 up, bird D3 left"
+
+pub const cat = "cat.fish-D3-up~bird-B1-right~leaf-D2-right"
+  + ".flip-whole-left_right~flip-left-top_bottom~turn-whole-counterclockwise"
+
+// Leaving out move 1 gives this, and so does making move 3 the other way.
+pub const cat_with_two_badges = "fish C1 left, bird D3 up, leaf B1 up"
+
+pub const mountain =
+  "mountain.fish-B2-right~bird-A5-up~leaf-D3-down.turn-middle-clockwise~flip-left-top_bottom"
+
+pub const mountain_whole_sheet_in_move_1 = "fish E2 down, bird B6 right, leaf D4 left"
+pub const mountain_unturned_in_move_2 = "fish E2 down, bird A2 up, leaf D4 left"
+
+pub const lone_fish = "mountain.fish-B2-down.flip-top_left-top_bottom~flip-middle-top_bottom"
+pub const lone_fish_with_four_badges_on_move_1 = "fish B5 up"
