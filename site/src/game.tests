@@ -28,3 +28,12 @@ test "someone who asked for less motion gets the verdict at once" {
   wait(500ms)
   expect tab.is_visible("Every piece in its place")
 }
+
+test "the paper stays on until every piece is marked" {
+  tab = open_puzzle(teapot)
+  watch_moves(tab)
+  tab.click("C4")
+  expect tab.is_disabled("Peel off the paper")
+  tab.click("A3")
+  expect not tab.is_disabled("Peel off the paper")
+}

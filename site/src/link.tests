@@ -1,5 +1,5 @@
 import test_tabs { css, open_tab, wait }
-import ./playing { copy_link, icon_turns, open_puzzle, watch_moves }
+import ./playing { copy_link, icon_turns, open_puzzle, review_of, verdict_on, watch_moves }
 import ./samples { teapot }
 
 with test_tabs
@@ -108,4 +108,13 @@ test "choosing another mosaic leaves the link behind" {
   tab = open_puzzle(teapot)
   tab.click("5. The Cat")
   expect tab.address() == "/"
+}
+
+test "a link in which a slip of the tips gives the solution still opens, and can be solved" {
+  tab = review_of(
+    "teapot.fish-A2-up~bird-B4-down.flip-whole-left_right~turn-whole-clockwise",
+    "fish C4 right, bird A3 left",
+  )
+
+  expect verdict_on(tab)[0] == "Every piece in its place" and tab.count(css(".badge")) == 0
 }

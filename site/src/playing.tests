@@ -1,6 +1,9 @@
 // The steps and questions that the page tests share. Their puzzles are in samples.tests.
 import test_tabs { BrowserTab, css, open_tab, wait }
+import ./rules/grid { Cell }
 import ./rules/pieces { Piece }
+import ./rules/slips { Slip }
+import ./wording { badge_text }
 
 pub fn open_puzzle(spelling: Str) -> BrowserTab { open_tab("/?sheet={spelling}") }
 
@@ -74,6 +77,20 @@ pub fn pieces_in(tab: BrowserTab, layer: Str) -> List<Text> {
   found
 }
 
+// The board is 240 units across.
+pub fn on_cell(cell: Cell, side: Int) -> Text {
+  "translate({(2 * cell.column + 1) * 120 / side} {(2 * cell.row + 1) * 120 / side})"
+}
+
+// The layer draws just these pieces, each in its place.
+pub fn expect_pieces(tab: BrowserTab, layer: Str, pieces: [Piece], side: Int) {
+  expect tab.count(css("{layer} .piece")) == pieces.size
+  for piece in pieces {
+    place = "{on_cell(piece.spot.cell, side)} rotate({piece.spot.facing.degrees})"
+    expect tab.count(css("{layer} .piece[transform='{place}'] .glass-{piece.kind.name}")) == 1
+  }
+}
+
 // Sizes are rounded to a pixel when the page scrolls.
 pub fn is_in_window(tab: BrowserTab, selector: Str, height: Int) -> Bool {
   box = tab.bounding_box(css(selector))
@@ -94,6 +111,10 @@ pub fn captions(tab: BrowserTab, moments: [Str]) -> List<Text> {
     tab.type("Moves made", moment)
     caption(tab)
   })
+}
+
+pub fn choose_badge(tab: BrowserTab, slip: Slip) {
+  tab.click("Move {slip.at + 1}: {badge_text(slip.mistake)}")
 }
 
 // The badge that a screen reader is told is pressed. There has to be just one.
