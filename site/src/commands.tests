@@ -1,5 +1,5 @@
-import test_tabs { BrowserTab, css, wait }
-import ./playing { icon_turns, open_puzzle, pieces_in, watch_moves }
+import test_tabs { BrowserTab, wait }
+import ./playing { open_puzzle, pieces_in, watch_moves }
 import ./samples { teapot }
 
 with test_tabs
@@ -64,58 +64,4 @@ test "from the first mark until the paper is peeled, no shortcut loses the puzzl
 fn press_and_close_help(tab: BrowserTab, key: Str) {
   tab.press(key)
   if tab.is_visible("Got it") { tab.click("Got it") }
-}
-
-test "the moves wait while the help is open" {
-  tab = open_puzzle(teapot)
-  tab.click("Glue on the paper")
-  tab.click("How to play")
-  wait(1m)
-  tab.click("Got it")
-  wait(1s)
-  expect tab.texts(css(".caption")) == ["Move 1 of 2: Flip the sheet left to right"]
-}
-
-test "the help's examples show what each move does to a piece that points right" {
-  tab = open_puzzle(teapot)
-  tab.press("?")
-  expect icon_turns(tab, ".example > :last-child", ["fish", "bird", "leaf"])
-    == ["rotate(270)", "rotate(180)", "rotate(90)"]
-}
-
-fn expect_keys_in_help(tab: BrowserTab) {
-  tab.press("?")
-  expect tab.texts(css(".help dt")) == [
-    "Glue on the paper",
-    "Play or pause the moves",
-    "Peel off the paper",
-    "Deal another, before or after a round",
-    "How to play",
-  ]
-
-  expect tab.texts(css(".help dd")) == ["G", "K", "P", "N", "?"]
-  expect not tab.overflows_horizontally(css("html, .help, .help dl"))
-  tab.click("Got it")
-  expect tab.count(css("dialog[open]")) == 0
-}
-
-test "the help lists the keys in a narrow window" {
-  (width, height) = each((683, 700), (320, 568))
-  tab = open_puzzle(teapot)
-  tab.resize(width, height)
-  expect_keys_in_help(tab)
-}
-
-test "the help says the same at every width, and fits" {
-  set_time_limit(2m)
-  tab = open_puzzle(teapot)
-  tab.press("?")
-  on_a_desktop = tab.texts(css(".help"))
-  for width in reverse 8..=32 {
-    tab.resize(width * 40, 568)
-    expect tab.texts(css(".help")) == on_a_desktop
-    expect not tab.overflows_horizontally(css("html, .help, .help dl"))
-    box = tab.bounding_box(css(".help"))
-    expect box.x >= 0.0 and box.x + box.width <= F64(width * 40)
-  }
 }

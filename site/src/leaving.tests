@@ -1,4 +1,4 @@
-import test_tabs { BrowserTab, css, wait }
+import test_tabs { BrowserTab, css, open_tab, wait }
 import ./commands
 import ./playing { mark, open_puzzle, peel, pieces_in, tap_beside_question, watch_moves }
 import ./samples { teapot, teapot_solution }
@@ -146,4 +146,17 @@ test "a reload drops the round without asking" {
   tab = play_until(:marking)
   tab.reload()
   expect tab.is_visible("Glue on the paper") and not tab.is_visible(question)
+}
+
+test "choosing another mosaic stops the moves, whenever it's done" {
+  for delay in [300ms, 2s] {
+    tab = open_tab("/")
+    tab.click("8. The Rooster")
+    tab.click("Glue on the paper")
+    wait(delay)
+    tab.click("1. The Sailboat")
+    tab.click("Leave")
+    wait(10s)
+    expect tab.count(css(".piece")) == 1 and tab.count(css(".paper, .guide")) == 0
+  }
 }

@@ -15,13 +15,6 @@ test "a link opens its puzzle, and the board agrees with the words beside it" {
   expect tab.attribute(css(".piece:has(.glass-bird)"), "transform") == "translate(90 210) rotate(0)"
 }
 
-test "the larger sheet's rulers name all of its columns and rows" {
-  tab = open_puzzle("mountain.leaf-F5-up.swap-left_right")
-  expect tab.texts(css(".along-top span")) == ["A", "B", "C", "D", "E", "F"]
-  expect tab.texts(css(".down-side span")) == ["1", "2", "3", "4", "5", "6"]
-  expect tab.attribute(css(".piece"), "transform") == "translate(220 180) rotate(0)"
-}
-
 test "a copied link gives a friend the same puzzle" {
   tab = open_tab("/")
   tab.click("8. The Rooster")

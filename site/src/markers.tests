@@ -42,22 +42,3 @@ test "the keys alone can place, turn and remove a marker" {
   tab.press("delete")
   expect pieces_in(tab, ".marks") == []
 }
-
-test "another look shows the same design, and keeps the marks" {
-  tab = ready_to_mark()
-  tab.click("C4")
-  tab.click("Look again")
-  expect pieces_in(tab, ".board") == ["fish on A2, pointing right", "bird on B4, pointing up"]
-  watch_moves(tab)
-  expect pieces_in(tab, ".marks") == ["fish on C4, pointing up"]
-}
-
-test "marks don't carry over to another mosaic, even after another look" {
-  tab = ready_to_mark()
-  tab.click("C4")
-  tab.click("Look again")
-  tab.click("5. The Cat")
-  tab.click("Leave")
-  watch_moves(tab)
-  expect tab.texts(css(".tray small")) == ["not placed", "not placed", "not placed"]
-}

@@ -1,7 +1,13 @@
 // Another go at a puzzle, from the review of a wrong answer.
 import test_tabs { BrowserTab, css, wait }
-import ./playing { chosen_badge, copy_link, give_answer, is_in_window, mark, open_puzzle, peel, pieces_in, review_of, verdict_on, watch_moves }
-import ./samples { lighthouse, lighthouse_flipped_in_move_2, mountain, mountain_unturned_in_move_2, snail, snail_with_five_badges, teapot, teapot_unturned_in_both_moves, teapot_with_three_badges }
+import ./playing {
+  chosen_badge, copy_link, give_answer, is_in_window, mark, open_puzzle, peel, pieces_in, review_of,
+  verdict_on, watch_moves,
+}
+import ./samples {
+  lighthouse, lighthouse_flipped_in_move_2, mountain, mountain_unturned_in_move_2, snail,
+  snail_with_five_badges, teapot, teapot_unturned_in_both_moves, teapot_with_three_badges,
+}
 
 with test_tabs
 

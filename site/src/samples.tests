@@ -1,4 +1,5 @@
-// The puzzles and answers that the page tests share. Those that are spelled out were worked by hand.
+// The puzzles and answers that the page tests share. Those that are spelled out were worked by
+// hand.
 import ./rules/levels { Level }
 import ./rules/pieces { Piece }
 import ./rules/puzzle { Puzzle }

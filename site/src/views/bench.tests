@@ -1,57 +1,15 @@
-import test_tabs { BrowserTab, css, wait }
-import ../playing { give_answer, is_in_window, open_puzzle, peel }
+// The bench's rulers, and that its board is in sight along with the verdict.
+import test_tabs { BrowserTab, css }
+import ../playing { give_answer, is_in_window, open_puzzle }
 import ../samples { teapot, teapot_without_move_2 }
 
 with test_tabs
 
-test "on a phone that's held sideways, the board stays in sight as the moves begin" {
-  tab = open_puzzle(teapot)
-  tab.resize(844, 390)
-  tab.set_frame_rate(10)
-  tab.click("Glue on the paper")
-  wait(2s)
-  expect tab.is_focused("Pause")
-  expect is_in_window(tab, "#board", 390)
-}
-
-// Lets a move get under way, and looks for the board, its letters and the move's name.
-fn shows_a_move(tab: BrowserTab, height: Int) -> Bool {
-  wait(300ms)
-  tab.count(css(".guide")) == 1
-    and ["#board", ".along-top", ".caption"].all(part => is_in_window(tab, part, height))
-}
-
-// A laptop at 200% zoom, and a phone on its side and upright, each less the browser's bars.
-test "whatever sets the sheet moving, the player can see it" {
-  set_time_limit(2m)
-  (width, height) = each((640, 360), (932, 320), (375, 553))
-  tab = open_puzzle(teapot)
-  tab.resize(width, height)
-  tab.set_frame_rate(10)
-  tab.click("By step")
-  tab.click("Glue on the paper")
-  wait(1200ms)
-  expect shows_a_move(tab, height)
-
-  tab.click("Pause")
-  tab.click("Go on")
-  expect shows_a_move(tab, height)
-  tab.click("How to play")
-  tab.click("Got it")
-  expect shows_a_move(tab, height)
-  wait(3s)
-  tab.click("Next move")
-  expect shows_a_move(tab, height)
-
-  wait(3s)
-  for cell in ["A1", "B1"] { tab.click(cell) }
-  peel(tab)
-  tab.press("k")
-  expect shows_a_move(tab, height)
-  for control in [css(".moves li:last-child .move"), "See the replay"] {
-    tab.click(control)
-    expect shows_a_move(tab, height)
-  }
+test "the larger sheet's rulers name all of its columns and rows" {
+  tab = open_puzzle("mountain.leaf-F5-up.swap-left_right")
+  expect tab.texts(css(".along-top span")) == ["A", "B", "C", "D", "E", "F"]
+  expect tab.texts(css(".down-side span")) == ["1", "2", "3", "4", "5", "6"]
+  expect tab.attribute(css(".piece"), "transform") == "translate(220 180) rotate(0)"
 }
 
 fn expect_board_and_verdict(tab: BrowserTab, headline: Str, height: Int, least_board_width: F64) {

@@ -70,3 +70,22 @@ test "in the replay the stones and the glass travel together, and the ghosts go 
       == [real, real, imagined]
   }
 }
+
+fn center_of(tab: BrowserTab, target: Str) -> (F64, F64) {
+  box = tab.bounding_box(target)
+  (box.x + box.width / 2.0, box.y + box.height / 2.0)
+}
+
+test "in a real browser, each move carries a piece to the very place where it's next drawn" {
+  set_time_limit(2m)
+  moves = "flip-left-top_bottom~turn-bottom_left-clockwise~swap-left_right~flip-whole-left_right"
+    + "~swap-top_bottom~turn-whole-counterclockwise"
+  tab = review_of("mountain.leaf-A2-right.{moves}", "leaf A1 up")
+  for made in 1..=6 {
+    tab.type("Moves made", "{made - 1}.95")
+    carried = center_of(tab, css(".real .body"))
+    tab.type("Moves made", "{made}")
+    landed = center_of(tab, css(".real .body"))
+    expect (carried.0 - landed.0).hypot(carried.1 - landed.1) < 1.0
+  }
+}

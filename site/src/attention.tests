@@ -1,6 +1,6 @@
-// Where the focus is when Study opens.
-import test_tabs { BrowserTab, css, open_tab, role }
-import ./playing { give_answer, is_in_window, open_puzzle, review_of, watch_moves }
+// Where the focus is when Study opens, and that the page scrolls to the sheet when it moves.
+import test_tabs { BrowserTab, css, open_tab, role, wait }
+import ./playing { give_answer, is_in_window, open_puzzle, peel, review_of, watch_moves }
 import ./samples { teapot, teapot_solution, teapot_without_move_2 }
 
 with test_tabs
@@ -102,4 +102,54 @@ test "in a window that's too short for both, Study shows the board and not the f
   tab.resize(667, 325)
   tab.click(screen.ways_to_study.last() else panic("each screen has a way"))
   expect is_on_words(tab) and is_in_window(tab, "#board", 325)
+}
+
+test "on a phone that's held sideways, the board stays in sight as the moves begin" {
+  tab = open_puzzle(teapot)
+  tab.resize(844, 390)
+  tab.set_frame_rate(10)
+  tab.click("Glue on the paper")
+  wait(2s)
+  expect tab.is_focused("Pause")
+  expect is_in_window(tab, "#board", 390)
+}
+
+// Lets a move get under way, and looks for the board, its letters and the move's name.
+fn shows_a_move(tab: BrowserTab, height: Int) -> Bool {
+  wait(300ms)
+  tab.count(css(".guide")) == 1
+    and ["#board", ".along-top", ".caption"].all(part => is_in_window(tab, part, height))
+}
+
+// A laptop at 200% zoom, and a phone on its side and upright, each less the browser's bars.
+test "whatever sets the sheet moving, the player can see it" {
+  set_time_limit(2m)
+  (width, height) = each((640, 360), (932, 320), (375, 553))
+  tab = open_puzzle(teapot)
+  tab.resize(width, height)
+  tab.set_frame_rate(10)
+  tab.click("By step")
+  tab.click("Glue on the paper")
+  wait(1200ms)
+  expect shows_a_move(tab, height)
+
+  tab.click("Pause")
+  tab.click("Go on")
+  expect shows_a_move(tab, height)
+  tab.click("How to play")
+  tab.click("Got it")
+  expect shows_a_move(tab, height)
+  wait(3s)
+  tab.click("Next move")
+  expect shows_a_move(tab, height)
+
+  wait(3s)
+  for cell in ["A1", "B1"] { tab.click(cell) }
+  peel(tab)
+  tab.press("k")
+  expect shows_a_move(tab, height)
+  for control in [css(".moves li:last-child .move"), "See the replay"] {
+    tab.click(control)
+    expect shows_a_move(tab, height)
+  }
 }
