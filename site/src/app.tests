@@ -1,9 +1,20 @@
 // The page as a whole.
 import test_tabs { css, open_tab }
-import ./playing { peel, review_of, watch_moves }
+import ./playing { open_puzzle, peel, review_of, verdict_on, watch_moves }
 import ./samples { teapot, teapot_without_move_1 }
 
 with test_tabs
+
+test "the round in README.md goes as it's shown" {
+  tab = open_puzzle(teapot)
+  watch_moves(tab)
+  for _ in 0..4 { tab.click(css("#cell-D2")) }
+  tab.click("C4")
+  peel(tab)
+  expect verdict_on(tab)
+    == ["One slip would explain it", "Leaving out move 2 gives exactly your answer."]
+  expect tab.is_visible("See the replay")
+}
 
 test "every stage of the largest mosaic fits a small phone" {
   set_time_limit(2m)
