@@ -47,7 +47,7 @@ test "a move waits for the answer, and leaving a second look deals a fresh round
 // The points of one round, in the order that they're reached.
 table Point     | asks: Bool {
   studying      | false
-  designing     | false
+  in_workshop   | false
   gluing        | true
   watching      | true
   paused        | true
@@ -65,7 +65,7 @@ fn play_until(goal: Point) -> BrowserTab {
   for point in Point.all[..Int(goal) + 1] {
     match point {
       :studying => {}
-      :designing => tab.click("Lay your own")
+      :in_workshop => tab.click("Lay your own")
       :gluing => {
         tab.click("Back")
         tab.click("Glue on the paper")
